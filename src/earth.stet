@@ -63,3 +63,14 @@ fn from_arcseconds(angle: F64) -> F64 { (angle / 3600.0).to_radians() }
 pub fn Site.zenith(self, at: Moment) -> Vector {
   unit_vector(sidereal_angle(at) + @longitude, @latitude)
 }
+
+const equatorial_radius = 6378.137
+const polar_radius = 6356.752
+
+// Returns kilometers from the Earth's center to sea level. The height of a mountain would shift the
+// moon by under 0.001 degrees.
+pub fn Site.position(self, at: Moment) -> Vector {
+  radii = vec3(equatorial_radius, equatorial_radius, polar_radius)
+  stretched = @zenith(at).times(radii)
+  stretched.times(radii) / stretched.length()
+}

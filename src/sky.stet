@@ -1,5 +1,6 @@
 // How a target looks from a site: the numbers that a plan is rechecked by.
 import ./earth { Latitude, Site, Vector }
+import ./moon
 
 pub type RightAscension = F64 where 0.0 <= it <= 360.0, "has to be from 0 to 360 degrees"
 
@@ -15,4 +16,10 @@ fn Star.direction(self, at: Moment) -> Vector {
 pub fn airmass(site: Site, star: Star, at: Moment) -> F64? {
   sine_of_altitude = site.zenith(at).dot(star.direction(at))
   if sine_of_altitude > 0.0 { 1.0 / sine_of_altitude } else { none }
+}
+
+// Returns the degrees from the star to the moon's center. Seen from the site, the moon is up to a
+// degree from where it is for the Earth's center.
+pub fn moon_separation(site: Site, star: Star, at: Moment) -> F64 {
+  earth.degrees_between(star.direction(at), moon.position(at) - site.position(at))
 }

@@ -32,3 +32,31 @@ test "the catalog position is precessed" {
 test "airmass is never under 1" (site: Site, star: Star, at: Moment) {
   if airmass(site, star, at) is some(found) { expect found >= 1.0 - 1e-12 }
 }
+
+// Returns the J2000 position of what has these coordinates of date.
+fn star_of_date(right_ascension: F64, declination: F64, at: Moment) -> Star {
+  v = earth.precession(at).inverse().rotate(earth.unit_vector(right_ascension, declination))
+  Star { right_ascension: v.y.atan2(v.x).to_degrees(), declination: v.z.asin().to_degrees() }
+}
+
+// NASA's time and place of greatest eclipse, and the sun's position and altitude there.
+table Eclipse | at: Str                | latitude: F64 | longitude: F64 | ra: F64  | dec: F64 | altitude: F64 {
+  kentucky    | "2017-08-21T18:25:32Z" | 36.967        | -87.672        | 151.0163 | 11.8619  | 63.9
+  durango     | "2024-04-08T18:17:20Z" | 25.290        | -104.138       | 17.9038  | 7.5915   | 69.8
+}
+
+test "the moon covers the sun in a total eclipse, but not from the other side of the world" {
+  eclipse = each(Eclipse.all)
+  at = utc(eclipse.at)
+  site = Site { latitude: eclipse.latitude, longitude: eclipse.longitude }
+  sun = star_of_date(eclipse.ra, eclipse.dec, at)
+  expect moon_separation(site, sun, at) < 0.005
+  expect moon_separation(Site { ..site, latitude: -site.latitude }, sun, at) > 0.7
+
+  expected = 1.0 / eclipse.altitude.to_radians().sin()
+  expect airmass(site, sun, at) is some(found) and is_near(found, expected, within: 0.001)
+}
+
+test "a separation is always an angle" (site: Site, star: Star, at: Moment) {
+  expect 0.0 <= moon_separation(site, star, at) <= 180.0
+}

@@ -1,7 +1,34 @@
 import time
+import ./earth { Site }
+import ./night { Night }
+import ./plan { Observation }
 
 pub fn utc(text: Str) -> Moment { time.parse(text) else panic("a test's time is valid") }
 
 pub fn is_near(actual: F64, expected: F64, within: F64) -> Bool {
   (actual - expected).abs() <= within
+}
+
+pub const kitt_peak = Site { latitude: 31.96, longitude: -111.6 }
+
+// The moon is a few days short of full, and near the Pleiades (M45). M42 is highest at about 05:15,
+// and M81 is high from then on. Omega Centauri rises at about 10:00.
+pub const target_list = """
+  \{"start": "2027-01-18T02:00:00Z", "end": "2027-01-18T13:00:00Z", "targets": [
+    \{"name": "M42", "ra_deg": 83.82, "dec_deg": -5.39, "priority": 1, "airmass_limit": 2, "min_moon_deg": 20},
+    \{"name": "M45", "ra_deg": 56.75, "dec_deg": 24.12, "priority": 5, "airmass_limit": 2, "min_moon_deg": 20},
+    \{"name": "M81", "ra_deg": 148.89, "dec_deg": 69.07, "priority": 2, "airmass_limit": 2, "min_moon_deg": 20},
+    \{"name": "Omega Cen", "ra_deg": 201.7, "dec_deg": -47.48, "priority": 9, "airmass_limit": 2, "min_moon_deg": 20}
+  ]}
+  """
+
+pub fn tonight() -> Night {
+  Night.parse(target_list) catch e { panic("{e}") }
+}
+
+// Takes a time such as "04:30".
+pub fn tonight_at(clock: Str) -> Moment { utc("2027-01-18T{clock}:00Z") }
+
+pub fn observe(target: Str, start: Str, end: Str) -> Observation {
+  Observation { target, start: tonight_at(start), end: tonight_at(end) }
 }

@@ -1,0 +1,109 @@
+// Holds a plan against the target list, by our own astronomy.
+import ./earth { Site }
+import ./night { Night, Target }
+import ./plan { Observation, Plan, is_one_at_a_time }
+import ./sky
+
+// The moon moves at most half an arcminute from the nearest of these looks. For a target outside
+// its disk, the separation then can't dip 0.0002 degrees below the least that was seen.
+const moon_interval = 1m
+
+pub type Fault =
+  | unknown_target
+  | no_duration
+  | outside_night
+  | below_horizon(at: Moment)
+  | high_airmass(at: Moment, airmass: F64, limit: F64)
+  | near_moon(at: Moment, degrees: F64, required: F64)
+  | overlaps(other: Text)
+
+pub data Rejection { observation: Observation, fault: Fault }
+
+// The recomputed numbers of an observation that passed.
+pub data Measured { observation: Observation, start_airmass: F64, end_airmass: F64, moon_deg: F64 }
+
+// What it means for a plan to pass.
+pub spec fn is_sound(plan: Plan, night: Night, site: Site) -> Bool {
+  plan.observations.all(observation => is_allowed(observation, night, site))
+    and is_one_at_a_time(plan.observations)
+}
+
+spec fn is_allowed(observation: Observation, night: Night, site: Site) -> Bool {
+  target = night.targets.get(observation.target) else return false
+  night.start <= observation.start < observation.end <= night.end
+    and is_high_enough(target, site, observation.start)
+    and is_high_enough(target, site, observation.end)
+    and stays_clear_of_moon(target, site, observation.start, observation.end)
+}
+
+spec fn is_high_enough(target: Target, site: Site, at: Moment) -> Bool {
+  sky.airmass(site, target.star(), at) is some(airmass) and airmass < target.airmass_limit
+}
+
+spec fn stays_clear_of_moon(target: Target, site: Site, start: Moment, end: Moment) -> Bool {
+  is_clear_of_moon(target, site, end) and every minute in 0..=(end - start) / 1m {
+    is_clear_of_moon(target, site, start + minute * 1m)
+  }
+}
+
+spec fn is_clear_of_moon(target: Target, site: Site, at: Moment) -> Bool {
+  sky.moon_separation(site, target.star(), at) >= target.min_moon_deg
+}
+
+// Fails with the first fault that it finds.
+pub fn recheck(plan: Plan, night: Night, site: Site) -> List<Measured> fails Rejection {
+  claim succeeds == is_sound(plan, night, site)
+
+  var measured = List<Measured>()
+  for observation in plan.observations {
+    measured.push(measure(observation, night, site) catch fault {
+      fail Rejection { observation, fault }
+    })
+  }
+
+  if plan.find_overlap() is some((first, second)) {
+    fail Rejection { observation: second, fault: :overlaps(first.target) }
+  }
+
+  measured
+}
+
+fn measure(observation: Observation, night: Night, site: Site) -> Measured {
+  claim succeeds == is_allowed(observation, night, site)
+
+  target = night.targets.get(observation.target) else fail Fault.unknown_target
+  if observation.end <= observation.start { fail Fault.no_duration }
+  if observation.start < night.start or observation.end > night.end { fail Fault.outside_night }
+
+  Measured {
+    observation,
+    start_airmass: checked_airmass(target, site, observation.start),
+    end_airmass: checked_airmass(target, site, observation.end),
+    moon_deg: least_separation(target, site, observation.start, observation.end),
+  }
+}
+
+fn checked_airmass(target: Target, site: Site, at: Moment) -> F64 {
+  airmass = sky.airmass(site, target.star(), at) else fail Fault.below_horizon(at)
+  if airmass < target.airmass_limit { return airmass }
+  fail Fault.high_airmass(at, airmass, target.airmass_limit)
+}
+
+// The ends aren't enough, since the moon can pass a target and be far enough away again by the end.
+fn least_separation(target: Target, site: Site, start: Moment, end: Moment) -> F64 {
+  require start < end
+  claim succeeds == stays_clear_of_moon(target, site, start, end)
+
+  var least = checked_separation(target, site, end)
+  for step in 0..=(end - start) / moon_interval {
+    least = min(least, checked_separation(target, site, start + step * moon_interval))
+  }
+
+  least
+}
+
+fn checked_separation(target: Target, site: Site, at: Moment) -> F64 {
+  degrees = sky.moon_separation(site, target.star(), at)
+  if degrees >= target.min_moon_deg { return degrees }
+  fail Fault.near_moon(at, degrees, target.min_moon_deg)
+}

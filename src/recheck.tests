@@ -1,0 +1,79 @@
+import ./helpers { is_near, kitt_peak, observe, tonight, tonight_at }
+
+fn fault_in(observations: [Observation], night: Night = tonight()) -> Fault? {
+  _ = recheck(Plan { observations }, night, kitt_peak) catch rejection { return rejection.fault }
+  none
+}
+
+test "a plan may be empty, be out of order, repeat a target and run to the night's end" {
+  expect fault_in([]) is none
+  expect fault_in([
+    observe("M81", "06:00", "13:00"),
+    observe("M42", "04:00", "05:00"),
+    observe("M42", "05:00", "06:00"),
+  ]) is none
+}
+
+test "airmass counts at both the start and the end" {
+  expect fault_in([observe("M42", "02:00", "05:00")]) is none
+  expect fault_in([observe("M81", "02:00", "06:00")]) is some(:high_airmass(early, _, _))
+    and early == tonight_at("02:00")
+  expect fault_in([observe("M42", "05:00", "09:00")]) is some(:high_airmass(late, _, _))
+    and late == tonight_at("09:00")
+  expect fault_in([observe("Omega Cen", "04:00", "05:00")]) == :below_horizon(tonight_at("04:00"))
+}
+
+test "one bad observation spoils a plan" {
+  plan = [observe("M42", "04:00", "05:00"), observe("M45", "05:00", "06:00")]
+  expect fault_in(plan) is some(:near_moon(_, degrees, _)) and degrees < 6.0
+}
+
+test "an airmass at the limit fails, and an angle at the limit passes" {
+  observations: List<Observation> = [observe("M42", "05:00", "07:00")]
+  var night = tonight()
+  measured = recheck(Plan { observations }, night, kitt_peak)[0]
+
+  night.targets["M42"].min_moon_deg = measured.moon_deg
+  expect fault_in(observations, night) is none
+
+  night.targets["M42"].airmass_limit = measured.end_airmass
+  expect fault_in(observations, night) is some(:high_airmass(_, _, _))
+}
+
+test "the moon counts in the middle of an observation" {
+  // The moon passes 0.3 degrees from this spot at about 04:00.
+  var night = tonight()
+  night.targets["M45"] = Target {
+    ..night.targets["M45"],
+    ra_deg: 53.0,
+    dec_deg: 24.7,
+    min_moon_deg: 0.5,
+  }
+
+  long = observe("M45", "02:00", "06:00")
+  target = night.targets["M45"]
+  for at in [long.start, long.end] {
+    expect sky.moon_separation(kitt_peak, target.star(), at) > 0.6
+  }
+
+  expect fault_in([long], night) is some(:near_moon(_, _, _))
+
+  // A look each minute finds nearly what a look each second does.
+  night.targets["M45"].min_moon_deg = 0.0
+  var least = 180.0
+  for second in 0..=4 * 3600 {
+    least = min(least, sky.moon_separation(kitt_peak, target.star(), long.start + second * 1s))
+  }
+
+  expect least > 0.25
+  expect is_near(measure(long, night, kitt_peak).moon_deg, least, within: 0.0002)
+}
+
+test "a plan gets no credit for time that can't be observed" {
+  expect fault_in([observe("M1", "04:00", "05:00")]) == :unknown_target
+  expect fault_in([observe("M42", "05:00", each("05:00", "04:00"))]) == :no_duration
+  expect fault_in([observe("M42", "01:59", "05:00")]) == :outside_night
+  expect fault_in([observe("M81", "12:00", "13:01")]) == :outside_night
+  expect fault_in([observe("M81", "05:59", "07:00"), observe("M42", "04:00", "06:00")])
+    == :overlaps("M42")
+}

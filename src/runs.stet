@@ -1,0 +1,107 @@
+// Runs the scheduler once for each penalty, several at a time.
+import children { Children }
+import exec
+import ./penalties { Penalty, Range }
+
+pub type Positive = Int where it > 0, "has to be over 0"
+
+pub data Limits { jobs: Positive, timeout: Duration, max_plan_bytes: Positive }
+
+// Only a run that finished keeps what it printed, so no other can be mistaken for a plan.
+pub type Ending = finished(output: List<u8>) | failed(Failure)
+
+pub type Failure =
+  | timed_out
+  | too_much_output
+  | exit_code(Int)
+  | signal(Int)
+  | left_process  // It exited with 0, but what it left behind may have had more to print.
+  | stopped
+
+// `last_error` is the last line of the run's standard error.
+pub data Run { penalty: Penalty, ending: Ending, last_error: Text = "" }
+
+// This is the machine's failure or the astronomer's, and not a verdict on the penalty. To carry on
+// would be to choose from only some of the range.
+pub data CannotStart { penalty: Penalty, reason: Text }
+
+const kept_error_bytes = 1000
+
+// How long a scheduler's helper processes get to follow it when it exits.
+const helper_grace = 1s
+
+// What a running scheduler has printed so far.
+type Capture { output: List<u8> = [], errors: List<u8> = [], is_too_large: Bool = false }
+
+// Returns a run for each penalty, in the order that they ended.
+pub fn run_all(range: Range, limits: Limits, command_for: fn(Penalty) -> Command) -> List<Run> {
+  var schedulers = Children<Penalty>.new(max_queued_bytes: 0)
+  var captures = Map<Penalty, Capture>(), runs = List<Run>(), waiting: Penalty? = range.first
+  loop {
+    while captures.size < limits.jobs and waiting is some(penalty) {
+      started = start(penalty, command_for(penalty))
+      if not schedulers.add(penalty, started, timeout: limits.timeout) { panic("penalties differ") }
+      captures[penalty] = Capture {}
+      waiting = range.after(penalty)
+    }
+
+    if captures.is_empty() { return runs }
+
+    schedulers.wait()
+    while schedulers.next() is some(event) {
+      match event {
+        :output(penalty, bytes) => {
+          captures[penalty].add_output(bytes, limits.max_plan_bytes)
+          if captures[penalty].is_too_large { schedulers.stop(penalty) }
+        }
+        :error(penalty, bytes) => captures[penalty].add_errors(bytes)
+        :exited(penalty, exit) => {
+          capture = captures.swap_remove(penalty) else panic("a run exits once")
+          runs.push(Run { penalty, last_error: capture.last_error(), ending: capture.ending(exit) })
+        }
+        :writable(_) => {}
+      }
+    }
+  }
+}
+
+fn start(penalty: Penalty, command: Command) -> exec.StartResult {
+  // A scheduler may be a script, and in a tree all that it starts is killed with it.
+  options = exec.Start { output: :pipe, error: :pipe, group: :tree(helper_grace) }
+  match exec.start(command, options) {
+    :started(child) => :started(child)
+    :not_runnable => fail CannotStart { penalty, reason: "it isn't a program" }
+    :failed(cause) => fail CannotStart { penalty, reason: "{cause}" }
+  }
+}
+
+fn Capture.add_output(edit self, bytes: [u8], max_bytes: Int) {
+  if bytes.size > max_bytes - @output.size { @is_too_large = true }
+  if not @is_too_large { @output.extend(bytes) }
+}
+
+fn Capture.add_errors(edit self, bytes: [u8]) {
+  @errors = copy concat([@errors, bytes]).last_items(kept_error_bytes)
+}
+
+fn Capture.last_error(self) -> Text {
+  text = @errors.utf8_lossy()
+  text.trim().lines().last() else ""
+}
+
+fn Capture.ending(take self, exit: exec.RunResult) -> Ending {
+  // A run has finished just if it exited with 0 by itself, and we have all that it printed.
+  claim (result is :finished(_))
+    == (exit.status is :exited(0) and exit.complete and not old @is_too_large)
+
+  if @is_too_large { return :failed(:too_much_output) }
+  match exit.status {
+    :exited(0) if exit.complete => :finished(@output)
+    :exited(0) => :failed(:left_process)
+    :exited(code) => :failed(:exit_code(code))
+    :killed(signal) => :failed(:signal(signal))
+    :timed_out => :failed(:timed_out)
+    :too_large => :failed(:too_much_output)
+    :needs_terminal | :canceled | :not_runnable | :failed(_) => :failed(:stopped)
+  }
+}

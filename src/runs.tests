@@ -1,0 +1,80 @@
+import exec { FakeExec, FakeStreams, Script, Scripts }
+
+with Exec, Scripts = FakeExec.new(), Net = FakeStreams.new()
+
+// Runs the penalties from 0 up, each of which plays its script.
+fn play(scripts: [Script], jobs: Positive = 9) -> List<Run> {
+  for index, script in scripts { Exec.register("scheduler", script, ["{index}"]) }
+  range = Range { first: 0, last: Penalty(scripts.size - 1), step: 1 }
+  limits = Limits { jobs, timeout: 1m, max_plan_bytes: 10 }
+  run_all(range, limits, penalty => "scheduler {penalty.to_int(:down)}")
+}
+
+fn finished(output: Str) -> Ending { :finished(copy output.bytes) }
+
+test "runs that print at the same time each keep their own output" {
+  runs = play([
+    Script { steps: [:stdout("a"), :sleep(2s), :stdout("b"), :sleep(2s), :stdout("c")] },
+    Script { steps: [:sleep(1s), :stdout("x"), :stderr("hm"), :sleep(2s), :stdout("y")] },
+  ])
+  expect runs == [
+    Run { penalty: 1, ending: finished("xy"), last_error: "hm" },
+    Run { penalty: 0, ending: finished("abc") },
+  ]
+}
+
+test "an overlong run is killed, even if it has printed a plan and ignores signals" {
+  began = Clock.monotonic()
+  runs = play([Script { steps: [:stdout("plan"), :sleep(1h)], ignores_signals: true }])
+  expect runs == [Run { penalty: 0, ending: :failed(:timed_out) }]
+  expect 1m <= Clock.monotonic() - began < 61s
+}
+
+test "a crash keeps its last words, and not its output" {
+  noise = "x".repeat(5000)
+  runs = play([Script { steps: [:stdout("plan"), :stderr("{noise}\nno sky\n")], code: 3 }])
+  expect runs == [Run { penalty: 0, ending: :failed(:exit_code(3)), last_error: "no sky" }]
+}
+
+test "a run that prints too much is killed at once" {
+  began = Clock.monotonic()
+  runs = play([
+    Script { steps: [:stdout("12345"), :sleep(1s), :stdout("67890")] },
+    Script { steps: [:stdout("12345"), :sleep(2s), :stdout("678901"), :sleep(1h)] },
+  ])
+  expect runs.map(run => run.ending) == [finished("1234567890"), :failed(:too_much_output)]
+  expect Clock.monotonic() - began < 3s
+}
+
+test "only so many run at once, and waiting for a turn doesn't count against the timeout" {
+  (jobs, rounds) = each((1, 6), (2, 3), (5, 2), (6, 1))
+  began = Clock.monotonic()
+  runs = play(List.filled(6, Script { steps: [:sleep(50s)] }), jobs)
+  expect runs.count(run => run.ending == finished("")) == 6
+  expect (Clock.monotonic() - began) / 50s == rounds
+}
+
+test "a scheduler that can't start ends the search" {
+  expect play([Script { steps: [:sleep(1h)] }, Script { runnable: false }]) fails CannotStart {
+    reason: "it isn't a program",
+    ..,
+  }
+}
+
+type Jobs = Int where 1 <= it <= 4
+
+table Pace | time: Duration {
+  quick    | 0s
+  slow     | 59s
+  stuck    | 61s
+}
+
+test "every penalty runs once" (paces: List<Pace>, jobs: Jobs) {
+  if paces.is_empty() { return }
+  runs = play(paces.map(pace => Script { steps: [:sleep(pace.time)] }), jobs)
+  expect Exec.calls.size == paces.size and runs.size == paces.size
+  for index, run in runs.sorted_by(run => run.penalty) {
+    expect run.penalty == Penalty(index)
+    expect run.ending == if paces[index] is :stuck { :failed(:timed_out) } else { finished("") }
+  }
+}

@@ -1,7 +1,8 @@
+import json
 import time
 import ./earth { Site }
 import ./night { Night }
-import ./plan { Observation }
+import ./plan { Observation, Plan }
 
 pub fn utc(text: Str) -> Moment { time.parse(text) else panic("a test's time is valid") }
 
@@ -31,4 +32,9 @@ pub fn tonight_at(clock: Str) -> Moment { utc("2027-01-18T{clock}:00Z") }
 
 pub fn observe(target: Str, start: Str, end: Str) -> Observation {
   Observation { target, start: tonight_at(start), end: tonight_at(end) }
+}
+
+// What a scheduler prints for a plan with one observation.
+pub fn plan_text(target: Str, start: Str, end: Str) -> Text {
+  json.encode(Plan { observations: [observe(target, start, end)] })
 }

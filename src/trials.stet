@@ -1,0 +1,108 @@
+// Judges each run, and chooses among them.
+import json
+import ./earth { Site }
+import ./night { Night }
+import ./penalties { Penalty }
+import ./plan { Plan, Score, weighted_time }
+import ./recheck { Measured, Rejection, is_sound }
+import ./runs { Failure, Run }
+
+// `output` is the plan just as the scheduler printed it.
+pub data Passed { output: List<u8>, measured: List<Measured>, score: Score }
+
+pub type Verdict =
+  | passed(Passed)
+  | run_failed(Failure)
+  | not_a_plan(reason: Text)
+  | rejected(Rejection)
+
+pub data Trial { penalty: Penalty, verdict: Verdict, last_error: Text }
+
+pub data Winner { penalty: Penalty, passed: Passed }
+
+// There's no winner if no plan passed.
+pub data Comparison { trials: List<Trial>, winner: Winner? }
+
+// Returns the run's priority-weighted time, or none unless it finished and its plan is sound.
+pub spec fn merit(run: Run, night: Night, site: Site) -> Int? {
+  :finished(output) = run.ending else return none
+  if json.decode<Plan>(output) returns plan and is_sound(plan, night, site) {
+    return plan.observations.sum(observation => weighted_time(night, observation))
+  }
+
+  none
+}
+
+fn judge(run: Run, night: Night, site: Site) -> Verdict {
+  claim match result {
+    :passed(passed) =>
+      merit(run, night, site) == passed.score and run.ending == :finished(passed.output)
+    else => merit(run, night, site) is none
+  }
+
+  match run.ending {
+    :failed(failure) => :run_failed(failure)
+    :finished(output) => {
+      plan = json.decode<Plan>(output) catch e { return :not_a_plan("{e}") }
+      measured = recheck.recheck(plan, night, site) catch rejection { return :rejected(rejection) }
+      :passed(Passed { output, measured, score: plan.score(night) })
+    }
+  }
+}
+
+// Whether this plan is from a run that passes, and no run beats it or ties with a smaller penalty.
+pub spec fn is_best(winner: Winner, all_runs: [Run], night: Night, site: Site) -> Bool {
+  all_runs.any(run => {
+    run.penalty == winner.penalty
+      and run.ending == :finished(winner.passed.output)
+      and merit(run, night, site) == winner.passed.score
+  })
+    and every rival in all_runs {
+      if merit(rival, night, site) is some(score) {
+        score < winner.passed.score
+          or (score == winner.passed.score and winner.penalty <= rival.penalty)
+      }
+    }
+}
+
+pub fn compare(all_runs: [Run], night: Night, site: Site) -> Comparison {
+  claim match result.winner {
+    some(winner) => is_best(winner, all_runs, night, site)
+    none => every run in all_runs { merit(run, night, site) is none }
+  }
+
+  var trials = List<Trial>(), winner: Winner? = none
+  for at, run in all_runs {
+    invariant match winner {
+      some(leader) => is_best(leader, all_runs[..at], night, site)
+      none => every done in all_runs[..at] { merit(done, night, site) is none }
+    }
+
+    verdict = judge(run, night, site)
+    if verdict is :passed(passed) and takes_lead(passed.score, run.penalty, winner) {
+      winner = Winner { penalty: run.penalty, passed }
+    }
+
+    trials.push(Trial { penalty: run.penalty, verdict, last_error: run.last_error })
+  }
+
+  Comparison { trials: trials.sorted_by(trial => trial.penalty), winner }
+}
+
+fn takes_lead(score: Score, penalty: Penalty, winner: Winner?) -> Bool {
+  leader = winner else return true
+  score > leader.passed.score or (score == leader.passed.score and penalty < leader.penalty)
+}
+
+// The same runs give the same plan, in whatever order they ended.
+pub proof fn reruns_agree(first: [Run], second: [Run], night: Night, site: Site) {
+  require is_permutation(first, second)
+  require every a in first {
+    every b in first {
+      if a.penalty == b.penalty { a == b }
+    }
+  }
+
+  claim compare(first, night, site).winner?.passed.output
+    == compare(second, night, site).winner?.passed.output
+}

@@ -6,6 +6,7 @@ import unix
 import ./earth { Latitude, Longitude, Site }
 import ./night { Night }
 import ./penalties { Penalty, Range, Step, penalty_text }
+import ./report
 import ./runs { Limits, Positive }
 import ./scheduler
 import ./trials
@@ -38,7 +39,7 @@ Options is cli.Cli {
   arguments as "ARGUMENT"
 }
 
-type Problem = bad_setup(Text) | no_plan | output_lost(Text)
+type Problem = bad_setup(Text) | no_plan | output_lost(what: Text, why: Text)
 
 fn read_night(file: cli.File) -> Night {
   source = io.read(file.path()) catch e { fail Problem.bad_setup(e.unquoted()) }
@@ -69,8 +70,13 @@ fn run_trials(options: Options) {
   }
 
   comparison = trials.compare(all_runs, night, site)
+  reported = Stderr.write(report.text(comparison))
+
   winner = comparison.winner else fail Problem.no_plan
-  io.write_stdout(winner.passed.output) catch e { fail Problem.output_lost("{e}") }
+  io.write_stdout(winner.passed.output) catch e { fail Problem.output_lost("plan", "{e}") }
+
+  // Only the report shows that some runs were killed, so losing it isn't a success.
+  if reported is :failed(cause) { fail Problem.output_lost("report", "{cause}") }
 }
 
 fn complain(exit_code: u8, message: Str) -> u8 {
@@ -83,7 +89,7 @@ fn main() -> u8 {
     return match problem {
       :no_plan => complain(1, "no run made a plan that passes")
       :bad_setup(message) => complain(2, message)
-      :output_lost(message) => complain(3, "the plan wasn't all written: {message}")
+      :output_lost(what, why) => complain(3, "the {what} wasn't all written: {why}")
     }
   }
 

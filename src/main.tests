@@ -16,8 +16,9 @@ fn prints(plan: Str, after: Duration = 0s) -> Script {
 }
 
 fn good_plan() -> Text { plan_text("M42", "04:00", "06:00") }
+fn runner_up() -> Text { plan_text("M81", "08:00", "09:00") }
 
-// Three runs print a plan that's worth more than the good one, and the good one is made twice.
+// Three runs print a plan that's worth more than the good one, and the runner-up ties with it.
 fn mixed_runs() -> List<(Text, Script)> {
   best = plan_text("M81", "06:00", "12:00")
   [
@@ -25,7 +26,7 @@ fn mixed_runs() -> List<(Text, Script)> {
     ("0.25", Script { steps: [:stdout(best), :stderr("oops\n")], code: 1 }),
     ("0.5", Script { steps: [:stdout(best), :sleep(1h)] }),
     ("0.75", prints(good_plan(), after: 5s)),
-    ("1", prints(plan_text("M81", "08:00", "09:00"))),
+    ("1", prints(runner_up())),
   ]
 }
 
@@ -35,6 +36,19 @@ test "the best plan that passes is printed, though a rival with a larger penalty
     for (penalty, script) in mixed_runs() { Exec.register("planner", script, [penalty]) }
     result = run_command(usual)
     expect result.exit_code == 0 and result.stdout == good_plan()
+    expect result.stderr == """
+      penalty  priority-hours  result
+            0               -  rejected: M45 from 2027-01-18T04:00:00Z is 2.592 deg from the moon at 06:00:00, and needs 20
+         0.25               -  crashed: exit code 1 (it said: oops)
+          0.5               -  killed: it ran past --timeout
+         0.75           2.000  chosen
+            1           2.000  passed
+
+      The chosen plan, as recomputed:
+      target  start                 end                   airmass         moon deg
+      M42     2027-01-18T04:00:00Z  2027-01-18T06:00:00Z  1.330 to 1.286     41.76
+
+      """
   })
 }
 
@@ -90,5 +104,24 @@ test "a plan that can't be written isn't a success" with scenarios {
     process = start_command(usual)
     process.close_output()
     expect process.wait_for_exit(1m) == 3
+  })
+}
+
+// A fault may crash any run, so the report says which of the two good plans were made.
+test "whatever fails, the best plan that was made is printed" with scenarios {
+  with_tool(() => {
+    for (penalty, script) in mixed_runs() { Exec.register("planner", script, [penalty]) }
+    result = simulate(() => run_command(usual))
+    if result.exit_code != 0 { return }
+
+    rows = result.stderr.lines()
+    for row in rows[1..=3] {
+      expect not row.contains("passed") and not row.contains("chosen")
+    }
+
+    expect result.stdout == if rows[4].contains("2.000") { good_plan() } else { runner_up() }
+    if not rows[4].contains("2.000") {
+      expect rows[4].contains("crashed") or rows[4].contains("killed")
+    }
   })
 }

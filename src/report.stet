@@ -1,0 +1,86 @@
+// Tells the astronomer what became of each run, and the recomputed numbers of the chosen plan.
+import time
+import unicode
+import ./night { Priority }
+import ./penalties { penalty_text }
+import ./plan { Score }
+import ./recheck { Fault, Measured }
+import ./runs { Failure }
+import ./trials { Comparison, Trial, Winner }
+
+// All text from a scheduler goes through format_table, which replaces its control characters.
+pub fn text(comparison: Comparison) -> Text {
+  var rows: List<List<Text>> = [["penalty", "priority-hours", "result"]]
+  for trial in comparison.trials {
+    rows.push(trial_row(trial, is_chosen: comparison.winner?.penalty == trial.penalty))
+  }
+
+  var report = unicode.format_table(rows, [:right, :right])
+  if comparison.winner is some(winner) { report.add("\n{winner_text(winner)}") }
+  report
+}
+
+fn trial_row(trial: Trial, is_chosen: Bool) -> List<Text> {
+  penalty = penalty_text(trial.penalty)
+  last_words = if trial.last_error.is_empty() { "" } else { " (it said: {trial.last_error})" }
+  match trial.verdict {
+    :passed(passed) => [penalty, hours(passed.score), if is_chosen { "chosen" } else { "passed" }]
+    :run_failed(failure) => [penalty, "-", failure_text(failure) + last_words]
+    :not_a_plan(reason) => [penalty, "-", "not a plan: {reason}{last_words}"]
+    :rejected(rejection) => {
+      observation = rejection.observation
+      reason = fault_text(rejection.fault)
+      [penalty, "-", "rejected: {observation.target} from {stamp(observation.start)} {reason}"]
+    }
+  }
+}
+
+fn failure_text(failure: Failure) -> Text {
+  match failure {
+    :timed_out => "killed: it ran past --timeout"
+    :too_much_output => "killed: it printed more than --max-plan-bytes"
+    :left_process => "killed: it left a process running"
+    :exit_code(code) => "crashed: exit code {code}"
+    :signal(number) => "crashed: signal {number}"
+    :stopped => "stopped before it could finish"
+  }
+}
+
+fn fault_text(fault: Fault) -> Text {
+  match fault {
+    :unknown_target => "isn't in the target list"
+    :no_duration => "doesn't end after it starts"
+    :outside_night => "isn't within the night"
+    :below_horizon(at) => "is below the horizon at {clock(at)}"
+    :high_airmass(at, airmass, limit) =>
+      "has airmass {airmass.to_fixed(4)} at {clock(at)}, and needs under {limit}"
+    :near_moon(at, degrees, required) =>
+      "is {degrees.to_fixed(3)} deg from the moon at {clock(at)}, and needs {required}"
+    :overlaps(other) => "overlaps an observation of {other}"
+  }
+}
+
+fn winner_text(winner: Winner) -> Text {
+  if winner.passed.measured.is_empty() { return "The chosen plan observes nothing.\n" }
+
+  var rows: List<List<Text>> = [["target", "start", "end", "airmass", "moon deg"]]
+  for measured in winner.passed.measured { rows.push(measured_row(measured)) }
+  "The chosen plan, as recomputed:\n{unicode.format_table(rows, [:left, :left, :left, :left, :right])}"
+}
+
+fn measured_row(measured: Measured) -> List<Text> {
+  [
+    measured.observation.target,
+    stamp(measured.observation.start),
+    stamp(measured.observation.end),
+    "{measured.start_airmass.to_fixed(3)} to {measured.end_airmass.to_fixed(3)}",
+    measured.moon_deg.to_fixed(2),
+  ]
+}
+
+fn hours(score: Score) -> Text {
+  (F64(score) / F64(Priority(1).units) / F64(1h.micros())).to_fixed(3)
+}
+
+fn stamp(at: Moment) -> Text { time.format(at).replace(".000Z", "Z") }
+fn clock(at: Moment) -> Text { "{time.time_of_day(at)}" }

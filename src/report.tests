@@ -1,0 +1,30 @@
+import json
+import ./helpers { kitt_peak, observe, tonight }
+import ./plan { Observation, Plan }
+import ./runs { Run }
+
+fn report_on(observations: [Observation]) -> Text {
+  run = Run { penalty: 1, ending: :finished(json.encode(Plan { observations }).into_bytes()) }
+  text(trials.compare([run], tonight(), kitt_peak)).trim_end()
+}
+
+test "each fault is put in words" {
+  (target, start, end, words) = each(
+    ("M1", "05:00", "06:00", "M1 from 2027-01-18T05:00:00Z isn't in the target list"),
+    ("M42", "05:00", "05:00", "doesn't end after it starts"),
+    ("M42", "01:00", "03:00", "isn't within the night"),
+    ("M42", "05:00", "12:00", "is below the horizon at 12:00:00"),
+    ("M42", "05:00", "09:00", "at 09:00:00, and needs under 2"),
+    ("M42", "03:30", "05:00", "overlaps an observation of M42"),
+  )
+  expect report_on([observe("M42", "03:00", "04:00"), observe(target, start, end)]).ends_with(words)
+}
+
+test "a winner that observes nothing is pointed out" {
+  expect report_on([]).ends_with("0.000  chosen\n\nThe chosen plan observes nothing.")
+}
+
+test "a scheduler can't add a line or a color to the report" {
+  report = report_on([observe("x\n2  9.000  chosen\u{1b}[8m", "05:00", "06:00")])
+  expect report.lines().size == 2 and not report.contains("\u{1b}")
+}

@@ -47,6 +47,23 @@ fn read_night(file: cli.File) -> Night {
 }
 
 fn run_trials(options: Options) {
+  // What's printed is the best plan of these runs, by this target list and at this site.
+  claim never uses Stdout except [io.write_stdout]
+  claim before io.write_stdout(printed) {
+    any read_night(_) returned listed {
+      any runs.run_all(_, _, _) returned ended {
+        any trials.compare(_, _, _) returned compared {
+          compared.winner is some(best)
+            and printed == best.passed.output
+            and trials.is_best(best, ended, listed, Site {
+              latitude: options.latitude,
+              longitude: options.longitude,
+            })
+        }
+      }
+    }
+  }
+
   arguments = options.arguments.texts()
   if not scheduler.passes_penalty(arguments) {
     fail Problem.bad_setup(`one of the scheduler's arguments has to contain {penalty}`)

@@ -1,6 +1,7 @@
 // Runs the scheduler once for each penalty, several at a time.
 import children { Children }
 import exec
+import tasks
 import ./penalties { Penalty, Range }
 
 pub type Positive = Int where it > 0, "has to be over 0"
@@ -37,17 +38,19 @@ type Capture { output: List<u8> = [], errors: List<u8> = [], is_too_large: Bool 
 pub fn run_all(range: Range, limits: Limits, command_for: fn(Penalty) -> Command) -> List<Run> {
   var schedulers = Children<Penalty>.new(max_queued_bytes: 0)
   var captures = Map<Penalty, Capture>(), runs = List<Run>(), waiting: Penalty? = range.first
-  loop {
-    while captures.size < limits.jobs and waiting is some(penalty) {
+  while waiting is not none or not captures.is_empty() {
+    if captures.size < limits.jobs and waiting is some(penalty) {
       started = start(penalty, command_for(penalty))
       if not schedulers.add(penalty, started, timeout: limits.timeout) { panic("penalties differ") }
       captures[penalty] = Capture {}
       waiting = range.after(penalty)
+
+      // Only a wait reads output and enforces timeouts, and starting many runs can take seconds.
+      tasks.limit_waits(0s, () => schedulers.wait())
+    } else {
+      schedulers.wait()
     }
 
-    if captures.is_empty() { return runs }
-
-    schedulers.wait()
     while schedulers.next() is some(event) {
       match event {
         :output(penalty, bytes) => {
@@ -63,6 +66,8 @@ pub fn run_all(range: Range, limits: Limits, command_for: fn(Penalty) -> Command
       }
     }
   }
+
+  runs
 }
 
 fn start(penalty: Penalty, command: Command) -> exec.StartResult {

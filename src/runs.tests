@@ -78,3 +78,18 @@ test "every penalty runs once" (paces: List<Pace>, jobs: Jobs) {
     expect run.ending == if paces[index] is :stuck { :failed(:timed_out) } else { finished("") }
   }
 }
+
+test "the first runs are watched while the rest are being started" {
+  Exec.register("scheduler", Script {})
+  Exec.register("scheduler", Script { steps: [:sleep(5s)] }, ["0"])
+  limits = Limits { jobs: 10, timeout: 2s, max_plan_bytes: 10 }
+  runs = run_all(Range { first: 0, last: 9, step: 1 }, limits, penalty => {
+    _ = tasks.sleep(1s)  // This stands for a slow start.
+    "scheduler {penalty.to_int(:down)}"
+  })
+
+  expect runs.size == 10
+  for run in runs {
+    expect run.ending == if run.penalty == 0 { :failed(:timed_out) } else { finished("") }
+  }
+}

@@ -1,0 +1,27 @@
+#!/usr/bin/env python3
+"""Runs 300 schedulers at once, on 50,000 targets. Each prints more than a pipe holds."""
+import json
+import os
+import subprocess
+from datetime import datetime, timedelta, timezone
+from pathlib import Path
+
+dusk = datetime(2027, 1, 18, 2, tzinfo=timezone.utc)
+slot = timedelta(seconds=30)
+targets = [{"name": f"T{n}", "ra_deg": n % 360, "dec_deg": 85, "priority": 1, "airmass_limit": 3,
+            "min_moon_deg": 30} for n in range(50_000)]
+observations = [{"target": f"T{n * 30}", "start": (dusk + n * slot).isoformat(),
+                 "end": (dusk + (n + 1) * slot).isoformat()} for n in range(1320)]
+Path("night.json").write_text(json.dumps(
+    {"start": dusk.isoformat(), "end": (dusk + 1320 * slot).isoformat(), "targets": targets}))
+Path("best").write_text(json.dumps({"observations": observations[::-1]}))
+Path("other").write_text(json.dumps({"observations": observations[1:]}))
+
+options = "--latitude 31.96 --longitude -111.6 --from 1 --to 300 --step 1 --jobs 300".split()
+script = "case {penalty} in 200 | 250) cat best ;; *) cat other ;; esac"
+run = subprocess.run([os.environ["PROGRAM"], "--targets", "night.json", *options, "sh", "-c", script],
+                     capture_output=True, text=True)
+assert run.returncode == 0, run.stderr
+assert run.stdout == Path("best").read_text()
+assert run.stderr.count(" passed\n") == 299
+assert run.stderr.splitlines()[200].split() == ["200", "11.000", "chosen"]

@@ -23,10 +23,11 @@ case $1 in
   2) plan 2 12:00; kill -KILL $$ ;;
   3) plan 3 12:00; echo 'out of luck' >&2; exit 7 ;;
   4) plan 4 12:00; yes '' ;;
-  5) plan 5 12:00; sleep 60 & echo $! > pid.5 ;;
+  5) plan 5 12:00; sleep 60 > /dev/null 2>&1 & echo $! > pid.5 ;;
   6) sleep 1; plan 6 08:00 ;;
   7) plan 7 08:00 ;;
   8) plan 8 07:00; sleep 0.1 & ;;
+  9) plan 9 12:00; sleep 60 & ;;
 esac
 END
 chmod +x planner
@@ -47,8 +48,12 @@ soon() {
 
 is_gone() { ! kill -0 "$(cat "$1")" 2> /dev/null; }
 
-(trials --from 1 --to 8 --timeout 6s) || fail "expected a plan"
+(trials --from 1 --to 9 --timeout 6s) || fail "expected a plan"
 ./planner 6 | cmp - chosen || fail "expected the plan for penalty 6, byte for byte"
+for row in '1 .* ran past' '2 .* signal 9' '3 .* code 7 (it said: out of luck)' '4 .* printed more' \
+  '5 .* left a process' '6 .* chosen' '7 .* passed' '8 .* passed' '9 .* left a process'; do
+  grep -q "^ *$row" report || fail "expected the row $row"
+done
 is_gone pid.1 || fail "a process outlived the run that timed out"
 is_gone pid.5 || fail "a process outlived the run that left it"
 

@@ -70,6 +70,52 @@ test "the scheduler's arguments are filled in, and its options are left to it" w
   })
 }
 
+// Returns the rows of the report's first table, without its padding.
+fn verdicts(result: CommandResult) -> List<Text> {
+  table_text = result.stderr.cut_text("\n\n").0
+  table_text.lines()[1..].map(row => row.words().list().join(" "))
+}
+
+test "as many run at once as --jobs says, or one for each CPU" with scenarios {
+  (option, jobs) = each(("--jobs 1", 1), ("--jobs 3", 3), ("--jobs 13", 13), ("", 4))
+  with_tool(() => {
+    Exec.register("planner", prints(good_plan(), after: 10s))
+    process = start_command(setup.replace("0.25", "0.05") + " {option} planner \{penalty}")
+
+    // We look halfway through each round of the 21 runs.
+    scenarios.wait(5s)
+    for round in 1..=21.ceil_div(jobs) {
+      expect Exec.calls.size == min(round * jobs, 21) and process.exit_code() is none
+      scenarios.wait(10s)
+    }
+
+    expect process.exit_code() == 0 and process.stdout() == good_plan()
+  })
+}
+
+test "a run gets as long as --timeout says, or 5 minutes" with scenarios {
+  (option, limit) = each(("--timeout 2s", 2s), ("--timeout 20m", 20m), ("", 5m))
+  with_tool(() => {
+    Exec.register("planner", prints(good_plan(), after: limit + 10ms), ["0"])
+    Exec.register("planner", prints(good_plan(), after: limit - 10ms), ["1"])
+    result = run_command(setup.replace("0.25", "1") + " {option} planner \{penalty}")
+    expect verdicts(result) == ["0 - killed: it ran past --timeout", "1 2.000 chosen"]
+  })
+}
+
+test "a run may print as much as --max-plan-bytes says" with scenarios {
+  limit = each(200, 100_000)
+  with_tool(() => {
+    Exec.register("planner", prints(good_plan().pad_end(limit + 1)), ["0"])
+    Exec.register("planner", prints(good_plan().pad_end(limit)), ["1"])
+    result =
+      run_command(setup.replace("0.25", "1") + " --max-plan-bytes {limit} planner \{penalty}")
+    expect verdicts(result)
+      == ["0 - killed: it printed more than --max-plan-bytes", "1 2.000 chosen"]
+    expect result.stdout == good_plan().pad_end(limit)
+  })
+}
+
 test "a mistake in the setup is named before anything runs" with scenarios {
   (good, bad, message) = each(
     ("night.json", "gone.json", "gone.json: no such file or folder"),
@@ -81,6 +127,7 @@ test "a mistake in the setup is named before anything runs" with scenarios {
     ("0.25", "0", "--step"),
     ("10s", "0s", "--timeout"),
     ("--jobs 3", "--jobs 0", "--jobs"),
+    ("--jobs 3", "--max-plan-bytes 0", "--max-plan-bytes"),
     (`{penalty}`, "1", `has to contain {penalty}`),
   )
   with_tool(() => {

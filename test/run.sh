@@ -18,6 +18,7 @@ plan() {
   printf '{"observations": [{"target": "M81", "run": %s,\n' "$1"
   printf '  "start": "2027-01-18T06:00:00Z", "end": "2027-01-18T%s:00Z"}]}\n' "$2"
 }
+pad() { { echo "$1"; yes ''; } | head -c "$2"; }
 case $1 in
   1) plan 1 12:00; trap '' TERM; setsid sleep 60 & echo $! > pid.1; wait ;;
   2) plan 2 12:00; kill -KILL $$ ;;
@@ -28,6 +29,8 @@ case $1 in
   7) plan 7 08:00 ;;
   8) plan 8 07:00; sleep 0.1 & ;;
   9) plan 9 12:00; sleep 60 & ;;
+  10) pad "$(plan 10 12:00)" $((16 * 1024 * 1024 + 1)) ;;
+  11) pad "$(plan 11 08:00)" $((16 * 1024 * 1024)) ;;
 esac
 END
 chmod +x planner
@@ -60,6 +63,13 @@ is_gone pid.5 || fail "a process outlived the run that left it"
 code=0
 (trials --from 2 --to 3) || code=$?
 [ "$code" = 1 ] && [ ! -s chosen ] || fail "expected exit code 1 and no plan, but got $code"
+
+# A plan may be 16 MiB by default, and one byte more needs the option.
+(trials --from 10 --to 11) || fail "expected a plan of 16 MiB"
+./planner 11 | cmp - chosen || fail "expected the plan for penalty 11, byte for byte"
+grep -q '^ *10 .* printed more' report || fail "expected the run for penalty 10 to be killed"
+(trials --from 10 --to 11 --max-plan-bytes 16777217) || fail "expected a plan of over 16 MiB"
+./planner 10 | cmp - chosen || fail "expected the plan for penalty 10, byte for byte"
 
 # However the tool is stopped, it takes the schedulers with it and prints no plan.
 for signal in TERM KILL; do

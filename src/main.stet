@@ -47,13 +47,19 @@ fn read_night(file: cli.File) -> Night {
 }
 
 fn run_trials(options: Options) {
-  // What's printed is the best plan of these runs, by this target list and at this site.
+  // What's printed is the best plan of one run for each penalty that was asked for, by this target
+  // list and at this site.
   claim never uses Stdout except [io.write_stdout]
   claim before io.write_stdout(printed) {
     any read_night(_) returned listed {
       any runs.run_all(_, _, _) returned ended {
         any trials.compare(_, _, _) returned compared {
-          compared.winner is some(best)
+          runs.is_one_per_penalty(ended, Range {
+            first: options.from,
+            last: options.to,
+            step: options.step,
+          })
+            and compared.winner is some(best)
             and printed == best.passed.output
             and trials.is_best(best, ended, listed, Site {
               latitude: options.latitude,

@@ -34,11 +34,28 @@ const helper_grace = 1s
 // What a running scheduler has printed so far.
 type Capture { output: List<u8> = [], errors: List<u8> = [], is_too_large: Bool = false }
 
+// Whether there's exactly one run for each penalty in the range, and no other.
+pub spec fn is_one_per_penalty(runs: [Run], range: Range) -> Bool {
+  every penalty: Penalty {
+    runs.count(run => run.penalty == penalty) == if range.has(penalty) { 1 } else { 0 }
+  }
+}
+
 // Returns a run for each penalty, in the order that they ended.
 pub fn run_all(range: Range, limits: Limits, command_for: fn(Penalty) -> Command) -> List<Run> {
+  claim if succeeds { is_one_per_penalty(result, range) }
+  claim if succeeds { result.all_distinct(run => run.penalty) }  // `reruns_agree` needs this.
+
   var schedulers = Children<Penalty>.new(max_queued_bytes: 0)
   var captures = Map<Penalty, Capture>(), runs = List<Run>(), waiting: Penalty? = range.first
   while waiting is not none or not captures.is_empty() {
+    invariant if waiting is some(next) { range.has(next) }
+    invariant runs.all_distinct(run => run.penalty)
+    invariant every penalty: Penalty {
+      runs.count(run => run.penalty == penalty) + (if captures.has(penalty) { 1 } else { 0 })
+        == if has_had_turn(penalty, range, waiting) { 1 } else { 0 }
+    }
+
     if captures.size < limits.jobs and waiting is some(penalty) {
       started = start(penalty, command_for(penalty))
       if not schedulers.add(penalty, started, timeout: limits.timeout) { panic("penalties differ") }
@@ -52,6 +69,12 @@ pub fn run_all(range: Range, limits: Limits, command_for: fn(Penalty) -> Command
     }
 
     while schedulers.next() is some(event) {
+      invariant runs.all_distinct(run => run.penalty)
+      invariant every penalty: Penalty {
+        runs.count(run => run.penalty == penalty) + (if captures.has(penalty) { 1 } else { 0 })
+          == if has_had_turn(penalty, range, waiting) { 1 } else { 0 }
+      }
+
       match event {
         :output(penalty, bytes) => {
           captures[penalty].add_output(bytes, limits.max_plan_bytes)
@@ -68,6 +91,10 @@ pub fn run_all(range: Range, limits: Limits, command_for: fn(Penalty) -> Command
   }
 
   runs
+}
+
+spec fn has_had_turn(penalty: Penalty, range: Range, waiting: Penalty?) -> Bool {
+  range.has(penalty) and if waiting is some(next) { penalty < next } else { true }
 }
 
 fn start(penalty: Penalty, command: Command) -> exec.StartResult {

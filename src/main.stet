@@ -70,6 +70,20 @@ fn run_trials(options: Options) {
     }
   }
 
+  // The limits are those on the command line.
+  claim before runs.run_all(_, given, _) {
+    given.timeout == options.timeout
+      and given.max_plan_bytes == options.max_plan_bytes
+      and match options.jobs {
+        some(jobs) => given.jobs == jobs
+        none => any Process.cpu_count() returned cpus { given.jobs == cpus }
+      }
+  }
+
+  // Those are the only programs that are run.
+  claim never uses programs except [runs.run_all]
+  claim runs.run_all.calls.size <= 1
+
   arguments = options.arguments.texts()
   if not scheduler.passes_penalty(arguments) {
     fail Problem.bad_setup(`one of the scheduler's arguments has to contain {penalty}`)

@@ -46,10 +46,19 @@ pub fn run_all(range: Range, limits: Limits, command_for: fn(Penalty) -> Command
   claim if succeeds { is_one_per_penalty(result, range) }
   claim if succeeds { result.all_distinct(run => run.penalty) }  // `reruns_agree` needs this.
 
+  // Each run is started with the timeout, in a way that lets all of its processes be killed.
+  claim before exec.start(_, options) { options.group is :tree(_) }
+  claim before Children<Penalty>.add(timeout: allowed) { allowed == limits.timeout }
+  claim Children<Penalty>.set_time_limit never called
+
+  // A run is only started while there's room for it.
+  claim before exec.start(_, _) { running() < limits.jobs }
+
   var schedulers = Children<Penalty>.new(max_queued_bytes: 0)
   var captures = Map<Penalty, Capture>(), runs = List<Run>(), waiting: Penalty? = range.first
   while waiting is not none or not captures.is_empty() {
     invariant if waiting is some(next) { range.has(next) }
+    invariant running() == captures.size
     invariant runs.all_distinct(run => run.penalty)
     invariant every penalty: Penalty {
       runs.count(run => run.penalty == penalty) + (if captures.has(penalty) { 1 } else { 0 })
@@ -69,6 +78,7 @@ pub fn run_all(range: Range, limits: Limits, command_for: fn(Penalty) -> Command
     }
 
     while schedulers.next() is some(event) {
+      invariant running() == captures.size
       invariant runs.all_distinct(run => run.penalty)
       invariant every penalty: Penalty {
         runs.count(run => run.penalty == penalty) + (if captures.has(penalty) { 1 } else { 0 })
@@ -91,6 +101,12 @@ pub fn run_all(range: Range, limits: Limits, command_for: fn(Penalty) -> Command
   }
 
   runs
+}
+
+// How many schedulers have been started, and haven't been seen to exit.
+spec fn running() -> Int {
+  exec.start.calls.size
+    - Children<Penalty>.next.calls.count(call => call.result is some(some(:exited(_, _))))
 }
 
 spec fn has_had_turn(penalty: Penalty, range: Range, waiting: Penalty?) -> Bool {

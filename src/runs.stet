@@ -1,4 +1,6 @@
 // Runs the scheduler once for each penalty, several at a time.
+part run_invariants
+
 import children { Children }
 import exec
 import tasks
@@ -45,6 +47,9 @@ pub spec fn is_one_per_penalty(runs: [Run], range: Range) -> Bool {
 pub fn run_all(range: Range, limits: Limits, command_for: fn(Penalty) -> Command) -> List<Run> {
   claim if succeeds { is_one_per_penalty(result, range) }
   claim if succeeds { result.all_distinct(run => run.penalty) }  // `reruns_agree` needs this.
+  claim if succeeds {
+    every run in result { is_faithful(run, limits) }
+  }
 
   // Each run is started with the timeout, in a way that lets all of its processes be killed.
   claim before exec.start(_, options) { options.group is :tree(_) }
@@ -57,13 +62,8 @@ pub fn run_all(range: Range, limits: Limits, command_for: fn(Penalty) -> Command
   var schedulers = Children<Penalty>.new(max_queued_bytes: 0)
   var captures = Map<Penalty, Capture>(), runs = List<Run>(), waiting: Penalty? = range.first
   while waiting is not none or not captures.is_empty() {
-    invariant if waiting is some(next) { range.has(next) }
-    invariant running() == captures.size
-    invariant runs.all_distinct(run => run.penalty)
-    invariant every penalty: Penalty {
-      runs.count(run => run.penalty == penalty) + (if captures.has(penalty) { 1 } else { 0 })
-        == if has_had_turn(penalty, range, waiting) { 1 } else { 0 }
-    }
+    invariant is_accounted_for(runs, captures, waiting, range)
+    invariant is_recorded(runs, captures, waiting, range, limits)
 
     if captures.size < limits.jobs and waiting is some(penalty) {
       started = start(penalty, command_for(penalty))
@@ -78,12 +78,8 @@ pub fn run_all(range: Range, limits: Limits, command_for: fn(Penalty) -> Command
     }
 
     while schedulers.next() is some(event) {
-      invariant running() == captures.size
-      invariant runs.all_distinct(run => run.penalty)
-      invariant every penalty: Penalty {
-        runs.count(run => run.penalty == penalty) + (if captures.has(penalty) { 1 } else { 0 })
-          == if has_had_turn(penalty, range, waiting) { 1 } else { 0 }
-      }
+      invariant is_accounted_for(runs, captures, waiting, range)
+      invariant is_recorded(runs, captures, waiting, range, limits)
 
       match event {
         :output(penalty, bytes) => {
@@ -103,14 +99,31 @@ pub fn run_all(range: Range, limits: Limits, command_for: fn(Penalty) -> Command
   runs
 }
 
+// Whether the run counts as finished just if its own scheduler exited with 0 by itself and printed
+// no more than the limit, and then has all that was printed.
+spec fn is_faithful(run: Run, limits: Limits) -> Bool {
+  any Children<Penalty>.next(_) returned some(:exited(penalty, exit)) {
+    penalty == run.penalty and match run.ending {
+      :finished(output) =>
+        is_clean(exit) and output == printed_by(penalty) and output.size <= limits.max_plan_bytes
+      :failed(_) => not is_clean(exit) or printed_by(penalty).size > limits.max_plan_bytes
+    }
+  }
+}
+
+spec fn is_clean(exit: exec.RunResult) -> Bool { exit.status is :exited(0) and exit.complete }
+
+// All the standard output that has been read from the scheduler with this penalty.
+spec fn printed_by(penalty: Penalty) -> [u8] {
+  Children<Penalty>.next.calls.flat_map(call => {
+    if call.result is some(some(:output(from, bytes))) and from == penalty { bytes } else { [] }
+  })
+}
+
 // How many schedulers have been started, and haven't been seen to exit.
 spec fn running() -> Int {
   exec.start.calls.size
     - Children<Penalty>.next.calls.count(call => call.result is some(some(:exited(_, _))))
-}
-
-spec fn has_had_turn(penalty: Penalty, range: Range, waiting: Penalty?) -> Bool {
-  range.has(penalty) and if waiting is some(next) { penalty < next } else { true }
 }
 
 fn start(penalty: Penalty, command: Command) -> exec.StartResult {

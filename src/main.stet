@@ -80,7 +80,11 @@ fn run_trials(options: Options) {
       }
   }
 
-  // Those are the only programs that are run.
+  // Each run's command is filled in with its own penalty, and nothing else is run.
+  claim before runs.start(penalty, command) {
+    last scheduler.command(penalty: penalty) returned filled and identical(filled, command)
+  }
+
   claim never uses programs except [runs.run_all]
   claim runs.run_all.calls.size <= 1
 

@@ -70,6 +70,33 @@ test "the scheduler's arguments are filled in, and its options are left to it" w
   })
 }
 
+test "each penalty from --from to --to reaches the scheduler, in every place that's marked"
+    with scenarios {
+  (range, penalties) = each(
+    ("--from -1.5 --to 1 --step 0.75", "-1.5 -0.75 0 0.75"),
+    ("--from 10 --to 30 --step 10", "10 20 30"),
+    ("--from 0.999999 --to 1.000001 --step 0.000001", "0.999999 1 1.000001"),
+    ("--from 7 --to 7 --step 100", "7"),
+  )
+  with_tool(() => {
+    Exec.register("planner", prints(good_plan()))
+    result = run_command(setup + " {range} " + `planner {penalty} {penalty}/{penalty}.log`)
+    expect Exec.calls.map(call => call.join(" "))
+      == penalties.words().map(word => "planner {word} {word}/{word}.log")
+    expect verdicts(result).map(row => row.cut(' ').0).join(" ") == penalties
+  })
+}
+
+test "the target list's name isn't taken for a mark or an option" with scenarios {
+  (name, passed) = each((`{penalty}{latitude}.json`, `{penalty}{latitude}.json`), ("-n", "./-n"))
+  with_tool(() => {
+    scenarios.write_file(name, target_list)
+    Exec.register("planner", prints(good_plan()))
+    _ = run_command(setup + " --targets={name} " + `planner {targets} {penalty}`)
+    expect Exec.calls[0] == ["planner", passed, "0"]
+  })
+}
+
 // Returns the rows of the report's first table, without its padding.
 fn verdicts(result: CommandResult) -> List<Text> {
   table_text = result.stderr.cut_text("\n\n").0

@@ -51,6 +51,9 @@ pub fn run_all(range: Range, limits: Limits, command_for: fn(Penalty) -> Command
     every run in result { is_faithful(run, limits) }
   }
 
+  // A scheduler is watched under the penalty that it was started for.
+  claim before Children<Penalty>.add(key: penalty) { last start(penalty, _) returned _ }
+
   // Each run is started with the timeout, in a way that lets all of its processes be killed.
   claim before exec.start(_, options) { options.group is :tree(_) }
   claim before Children<Penalty>.add(timeout: allowed) { allowed == limits.timeout }
@@ -127,6 +130,8 @@ spec fn running() -> Int {
 }
 
 fn start(penalty: Penalty, command: Command) -> exec.StartResult {
+  claim before exec.start(given, _) { identical(given, command) }
+
   // A scheduler may be a script, and in a tree all that it starts is killed with it.
   options = exec.Start { output: :pipe, error: :pipe, group: :tree(helper_grace) }
   match exec.start(command, options) {

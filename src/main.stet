@@ -46,6 +46,10 @@ fn read_night(file: cli.File) -> Night {
   Night.parse(source) catch e { fail Problem.bad_setup("{file.text()}: {e}") }
 }
 
+// What the astronomer asked for. The code builds these itself, so that the claims can check it.
+spec fn Options.range(self) -> Range { Range { first: @from, last: @to, step: @step } }
+spec fn Options.site(self) -> Site { Site { latitude: @latitude, longitude: @longitude } }
+
 fn run_trials(options: Options) {
   // What's printed is the best plan of one run for each penalty that was asked for, by this target
   // list and at this site.
@@ -54,21 +58,34 @@ fn run_trials(options: Options) {
     any read_night(_) returned listed {
       any runs.run_all(_, _, _) returned ended {
         any trials.compare(_, _, _) returned compared {
-          runs.is_one_per_penalty(ended, Range {
-            first: options.from,
-            last: options.to,
-            step: options.step,
-          })
+          runs.is_one_per_penalty(ended, options.range())
             and compared.winner is some(best)
             and printed == best.passed.output
-            and trials.is_best(best, ended, listed, Site {
-              latitude: options.latitude,
-              longitude: options.longitude,
-            })
+            and trials.is_best(best, ended, listed, options.site())
         }
       }
     }
   }
+
+  // Success means that one plan was written in full, and only a lack of good plans is reported as
+  // that.
+  claim io.write_stdout.calls.size <= 1
+  claim if succeeds {
+    io.write_stdout returned _ and Stderr.write never returned :failed(_)
+  }
+
+  claim if fails :no_plan {
+    any read_night(_) returned listed {
+      any runs.run_all(_, _, _) returned ended {
+        runs.is_one_per_penalty(ended, options.range())
+          and every run in ended { trials.merit(run, listed, options.site()) is none }
+      }
+    }
+  }
+
+  // Once the runs are over, only a failed write can keep a plan that passes from being printed.
+  claim if fails :bad_setup(_) { runs.run_all never returned _ }
+  claim if fails :output_lost(_, _) { io.write_stdout called }
 
   // The limits are those on the command line.
   claim before runs.run_all(_, given, _) {
@@ -125,6 +142,16 @@ fn complain(exit_code: u8, message: Str) -> u8 {
 }
 
 fn main() -> u8 {
+  claim before run_trials(given) {
+    any cli.read<Options>(_, _, _, _, _) returned parsed { identical(given, parsed) }
+  }
+
+  claim run_trials.calls.size <= 1
+  claim never uses Stdout except [cli.read, cli.report, run_trials]
+  claim if run_trials called {
+    (result == 0) == (run_trials returned _) and (result == 1) == (run_trials failed :no_plan)
+  }
+
   options = cli.read<Options>("moontrials") catch e { return cli.report(e) }
   run_trials(options) catch problem {
     return match problem {

@@ -186,6 +186,8 @@ test "whatever fails, the best plan that was made is printed" with scenarios {
   with_tool(() => {
     for (penalty, script) in mixed_runs() { Exec.register("planner", script, [penalty]) }
     result = simulate(() => run_command(usual))
+    expect good_plan().starts_with(result.stdout) or runner_up().starts_with(result.stdout)
+    if result.exit_code is 1 | 2 { expect result.stdout == "" }
     if result.exit_code != 0 { return }
 
     rows = result.stderr.lines()

@@ -35,9 +35,14 @@ esac
 END
 chmod +x planner
 
-trials() {
+trials() { trials_to report "$@"; }
+
+# The first argument is the file for the report.
+trials_to() {
+  errors=$1
+  shift
   exec "$PROGRAM" --targets night.json --latitude 31.96 --longitude -111.6 --step 1 --jobs 8 "$@" \
-    ./planner '{penalty}' > chosen 2> report
+    ./planner '{penalty}' > chosen 2> "$errors"
 }
 
 # Waits up to ten seconds for a command to succeed.
@@ -63,6 +68,14 @@ is_gone pid.5 || fail "a process outlived the run that left it"
 code=0
 (trials --from 2 --to 3) || code=$?
 [ "$code" = 1 ] && [ ! -s chosen ] || fail "expected exit code 1 and no plan, but got $code"
+
+# A report that's lost isn't a success, though the plan is still printed.
+if [ -w /dev/full ]; then
+  code=0
+  (trials_to /dev/full --from 7 --to 7) || code=$?
+  [ "$code" = 3 ] || fail "expected exit code 3 for a lost report, but got $code"
+  ./planner 7 | cmp - chosen || fail "expected the plan for penalty 7, byte for byte"
+fi
 
 # A plan may be 16 MiB by default, and one byte more needs the option.
 (trials --from 10 --to 11) || fail "expected a plan of 16 MiB"

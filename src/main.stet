@@ -4,7 +4,7 @@ import io
 import system
 import unix
 import ./earth { Latitude, Longitude, Site }
-import ./night { Night }
+import ./night { Night, is_read_from }
 import ./penalties { Penalty, Range, Step, penalty_text }
 import ./report
 import ./runs { Limits, Positive }
@@ -42,6 +42,12 @@ Options is cli.Cli {
 type Problem = bad_setup(Text) | no_plan | output_lost(what: Text, why: Text)
 
 fn read_night(file: cli.File) -> Night {
+  claim if succeeds {
+    any io.read(path, _) returned source {
+      identical(path, file.path()) and is_read_from(result, source)
+    }
+  }
+
   source = io.read(file.path()) catch e { fail Problem.bad_setup(e.unquoted()) }
   Night.parse(source) catch e { fail Problem.bad_setup("{file.text()}: {e}") }
 }
@@ -86,6 +92,9 @@ fn run_trials(options: Options) {
   // Once the runs are over, only a failed write can keep a plan that passes from being printed.
   claim if fails :bad_setup(_) { runs.run_all never returned _ }
   claim if fails :output_lost(_, _) { io.write_stdout called }
+
+  // The target list is the one that --targets names.
+  claim before read_night(file) { identical(file, options.targets) }
 
   // The limits are those on the command line.
   claim before runs.run_all(_, given, _) {

@@ -31,7 +31,21 @@ pub RepeatedTarget is Shown {
   fn text(self) -> LogLine { "the target {@name} is listed twice" }
 }
 
+// Whether the night has the list's times, and just its targets, each with the limits that it was
+// given.
+pub spec fn is_read_from(night: Night, source: [u8]) -> Bool {
+  json.decode<TargetList>(source, accepts_non_finite: false) returns list
+    and night.start == list.start
+    and night.end == list.end
+    and night.targets.size == list.targets.size
+    and every target in list.targets {
+      night.targets.get(target.name) is some(kept) and identical(kept, target)
+    }
+}
+
 pub fn Night.parse(source: [u8]) -> Night {
+  claim if succeeds { is_read_from(result, source) }
+
   list = json.decode<TargetList>(source, accepts_non_finite: false)
   var targets = Map<Text, Target>()
   for target in list.targets {

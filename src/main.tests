@@ -72,6 +72,8 @@ test "the scheduler's arguments are filled in, and its options are left to it" w
 
 test "each penalty from --from to --to reaches the scheduler, in every place that's marked"
     with scenarios {
+  // A damaged range can have millions of penalties. Other tests damage the options.
+  run_as_written()
   (range, penalties) = each(
     ("--from -1.5 --to 1 --step 0.75", "-1.5 -0.75 0 0.75"),
     ("--from 10 --to 30 --step 10", "10 20 30"),

@@ -51,3 +51,29 @@ pub spec fn is_one_at_a_time(observations: [Observation]) -> Bool {
     every j, b in observations { i == j or a.end <= b.start or b.end <= a.start }
   }
 }
+
+// Observations that take turns between two moments are worth at most all of that time at the top
+// priority.
+pub proof fn worth_at_most_the_time(
+  observations: [Observation],
+  night: Night,
+  top: Int,
+  from: Moment,
+  until: Moment,
+) {
+  require from <= until and top >= 0
+  require every _, target in night.targets { target.priority.units <= top }
+  require every observation in observations { from <= observation.start < observation.end <= until }
+  require is_one_at_a_time(observations)
+  claim observations.sum(observation => weighted_time(night, observation))
+    <= top * (until.micros() - from.micros())
+  decreases observations.size
+
+  // The others have all ended by the time that the last one starts.
+  if observations.find_max_by(observation => observation.start.micros()) is some(at) {
+    last = observations[at]
+    worth_at_most_the_time(observations.without(at), night, top, from, last.start)
+    sum_without(observations, at, observation => weighted_time(night, observation))
+    prove weighted_time(night, last) <= top * (until.micros() - last.start.micros())
+  }
+}

@@ -1,7 +1,7 @@
 // Judges each run, and chooses among them.
 import json
 import ./earth { Site }
-import ./night { Night }
+import ./night { Night, Priority }
 import ./penalties { Penalty }
 import ./plan { Plan, Score, weighted_time }
 import ./recheck { Measured, Rejection, is_sound }
@@ -105,4 +105,19 @@ pub proof fn reruns_agree(first: [Run], second: [Run], night: Night, site: Site)
 
   claim compare(first, night, site).winner?.passed.output
     == compare(second, night, site).winner?.passed.output
+}
+
+// No plan gets credit for time that the night doesn't have, whatever its scheduler prints.
+pub proof fn no_credit_beyond_the_night(run: Run, night: Night, site: Site, top: Priority) {
+  require night.start < night.end
+  require every _, target in night.targets { target.priority <= top }
+  claim if merit(run, night, site) is some(score) {
+    score <= top.units * (night.end.micros() - night.start.micros())
+  }
+
+  if run.ending is :finished(output)
+      and json.decode<Plan>(output) returns made
+      and is_sound(made, night, site) {
+    plan.worth_at_most_the_time(made.observations, night, top.units, night.start, night.end)
+  }
 }

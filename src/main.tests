@@ -174,6 +174,25 @@ test "a missing scheduler is a mistake in the setup" with scenarios {
   })
 }
 
+test "if one run can't start, nothing is chosen from those that did" with scenarios {
+  with_tool(() => {
+    Exec.register("planner", prints(good_plan(), after: 1s))
+    Exec.register("planner", Script { runnable: false }, ["1"])
+    message = "moontrials: can't start planner for penalty 1: it isn't a program\n"
+    expect run_command(usual) == CommandResult { exit_code: 2, stderr: message }
+  })
+}
+
+test "a run that exits with 0 but prints no plan is reported with its last words" with scenarios {
+  with_tool(() => {
+    Exec.register("planner", Script { steps: [:stdout("\{}"), :stderr("gave up\n")] })
+    result = run_command(usual)
+    expect result.exit_code == 1 and result.stdout == ""
+    row = verdicts(result)[0]
+    expect row.starts_with("0 - not a plan: ") and row.ends_with(" (it said: gave up)")
+  })
+}
+
 test "a plan that can't be written isn't a success" with scenarios {
   with_tool(() => {
     Exec.register("planner", prints(good_plan(), after: 1s))

@@ -30,10 +30,26 @@ test "an overlong run is killed, even if it has printed a plan and ignores signa
   expect 1m <= Clock.monotonic() - began < 61s
 }
 
+test "an overlong run gets no warning" {
+  _ = play([Script { steps: [:sleep(1h)] }])
+  expect Exec.signals.first() == :kill
+}
+
+// A fake child can't leave a process behind, so test/run.sh tries that.
+test "what a run leaves behind gets a second to end" {
+  _ = play([Script {}])
+  expect Exec.start_settings[0].group is :tree(grace) and grace == 1s
+}
+
 test "a crash keeps its last words, and not its output" {
   noise = "x".repeat(5000)
   runs = play([Script { steps: [:stdout("plan"), :stderr("{noise}\nno sky\n")], code: 3 }])
   expect runs == [Run { penalty: 0, ending: :failed(:exit_code(3)), last_error: "no sky" }]
+}
+
+test "last words may come in pieces" {
+  runs = play([Script { steps: [:stderr("hm\nno "), :sleep(1s), :stderr("sky")], code: 3 }])
+  expect runs[0].last_error == "no sky"
 }
 
 test "a run that prints too much is killed at once" {

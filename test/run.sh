@@ -31,6 +31,12 @@ case $1 in
   9) plan 9 12:00; sleep 60 & ;;
   10) pad "$(plan 10 12:00)" $((16 * 1024 * 1024 + 1)) ;;
   11) pad "$(plan 11 08:00)" $((16 * 1024 * 1024)) ;;
+  12) echo "$SEEING in $(pwd -P) with [$(cat)]" >&2; exit 1 ;;
+  13) plan 13 12:00; yes >&2 ;;
+  14) plan 14 12:00; exec >&- 2>&-; sleep 60 ;;
+  15) plan 15 12:00; kill -STOP $$ ;;
+  16) sleep 60 & echo $! > pid.16; wait ;;
+  17) until [ -s pid.16 ]; do sleep 0.1; done; plan 17 08:00; chmod -x planner ;;
 esac
 END
 chmod +x planner
@@ -83,6 +89,21 @@ fi
 grep -q '^ *10 .* printed more' report || fail "expected the run for penalty 10 to be killed"
 (trials --from 10 --to 11 --max-plan-bytes 16777217) || fail "expected a plan of over 16 MiB"
 ./planner 10 | cmp - chosen || fail "expected the plan for penalty 10, byte for byte"
+
+# A scheduler shares the tool's folder and environment, but not its input.
+echo typed | (export SEEING=good; trials --from 12 --to 12) || true
+grep -qF "(it said: good in $(pwd -P) with [])" report || fail "expected the tool's surroundings"
+
+# A run can't dodge the timeout by flooding its errors, closing its streams or pausing.
+if (trials --from 13 --to 15 --timeout 1s); then fail "expected no plan"; fi
+[ "$(grep -c 'ran past' report)" = 3 ] || fail "expected three runs to time out"
+
+# The run for 17 keeps the next from starting. Its good plan isn't chosen, and 16 is killed.
+code=0
+(trials --from 16 --to 18 --jobs 2) || code=$?
+[ "$code" = 2 ] && [ ! -s chosen ] || fail "expected exit code 2 and no plan, but got $code"
+soon is_gone pid.16 || fail "a scheduler outlived a failed start"
+chmod +x planner
 
 # However the tool is stopped, it takes the schedulers with it and prints no plan.
 for signal in TERM KILL; do

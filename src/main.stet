@@ -73,13 +73,13 @@ fn run_trials(options: Options) {
     }
   }
 
-  // Success means that one plan was written in full, and only a lack of good plans is reported as
-  // that.
+  // Success means that the report and one plan were written in full.
   claim io.write_stdout.calls.size <= 1
   claim if succeeds {
-    io.write_stdout returned _ and Stderr.write never returned :failed(_)
+    io.write_stdout returned _ and Stderr.write called and Stderr.write never returned :failed(_)
   }
 
+  // It only says that no plan passes once every penalty has had its run.
   claim if fails :no_plan {
     any read_night(_) returned listed {
       any runs.run_all(_, _, _) returned ended {
@@ -151,6 +151,8 @@ fn complain(exit_code: u8, message: Str) -> u8 {
 }
 
 fn main() -> u8 {
+  // A valid command line is carried out once, as it was read, and the exit code tells the outcome.
+  claim cli.read<Options> failed _ or run_trials called
   claim before run_trials(given) {
     any cli.read<Options>(_, _, _, _, _) returned parsed { identical(given, parsed) }
   }

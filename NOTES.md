@@ -30,7 +30,7 @@
 - Penalties and priorities have at most six decimal places, and more are refused. Scores are
   compared exactly, so two that look alike in the report may not be a tie.
 - A priority can be 0 but not negative, an airmass limit has to be over 1, and no two targets can
-  have the same name. Every time needs its offset from UTC.
+  have the same name. Every time needs its offset from UTC, and is read to the microsecond.
 - A target at or below the horizon fails, whatever its limit.
 - A plan may list its observations in any order and repeat a target, and every visit counts.
 - An empty plan passes, with a score of 0. If it's chosen, the report says that it observes nothing.
@@ -38,7 +38,8 @@
   plan, it adds the last line of its standard error. The rest of that stream is dropped.
 - A run's timeout counts from its own start, and it's then killed with no warning. So a run that
   takes about as long as the timeout may pass one time and be killed the next.
-- A run that exits, but leaves a process running for over a second, counts as killed.
+- A run that exits, but leaves a process running for over a second, counts as killed. The wait for
+  that process counts toward the run's timeout.
 - If any run can't be started, as when the machine is out of processes, the others are killed and
   nothing is chosen.
 - Schedulers share the tool's folder and environment, get no input, and are killed if the tool is.

@@ -60,20 +60,38 @@ as seen from the site. Positions should be good to about 0.02 degrees for presen
 tolerance is given, so have your scheduler keep a small margin.
 
 ## What's proved, and what's tested
-Proved, given the recomputed numbers and the runs as they were recorded:
-- A plan is accepted exactly when it meets the three conditions above, and only an accepted plan is
-  printed.
-- A run counts as finished only if it exited with 0 by itself and all of its output was read. The
-  printed plan is the output of a finished run.
-- No accepted plan has more priority-weighted time than the printed one, or as much with a smaller
-  penalty. If any plan is accepted, one is chosen.
-- The same runs give the same plan, in whatever order they ended.
+Proved:
+- **The penalties.** The plan is chosen from exactly one run for each penalty from `--from` to
+  `--to`, by `--step`, and from no other run. Each run's command is made for its own penalty.
+- **The limits.** There are never more than `--jobs` runs going, or one for each CPU without it.
+  Each run is given `--timeout` as its time limit, and no plan over `--max-plan-bytes` is printed.
+- **The runs.** A run counts as finished exactly when its scheduler exited with 0 by itself, and all
+  of its output was read and fit the limit. The printed plan is all the output of a finished run.
+- **The recheck.** A finished run's plan is accepted exactly when it can be read and meets the three
+  conditions above, for the site that you gave and the times and limits in the `--targets` file.
+  Only an accepted plan is printed.
+- **The choice.** No accepted plan has more priority-weighted time than the printed one, or as much
+  with a smaller penalty. The same runs give the same plan, in whatever order they ended. No plan is
+  worth more than the whole night at the list's top priority.
+- **The outcome.** If the runs are over and any plan is accepted, the tool writes one. Given valid
+  options, it exits with 0 only if that plan and a report were written, and with 1 only if no
+  penalty's run made a plan that passes.
+
+Where the proofs stop:
+- They take the recomputed airmass and moon separation as given, and say nothing of the moon between
+  one minute's look and the next.
+- They take the word of Stet's libraries for what the command line and the JSON say, and for what
+  each process printed and how it ended.
+- They don't say that the tool finishes, or that it can't panic.
+
+Checked on every run: that output and exits come only from schedulers that are running, so that each
+exits once. Otherwise the tool panics, and prints no plan.
 
 Only tested:
 - The astronomy, against Meeus's worked examples, two total eclipses, and the example scheduler's
   different formulas at 100 random sites.
-- That each penalty gets one run, that its output and exit are recorded as its own, and that an
-  overlong run is killed with all that it started. These are tried in simulation and on real
-  processes.
-- Reading the options, the target list and the plans, the report, the exit codes, and that the
-  chosen plan does get written.
+- That a run really is killed, with all that it started, at its time limit, when it prints too much
+  or when the tool is stopped. These are tried on real processes, and the first two in simulation.
+- That all the `--jobs` are used, and the defaults of 5 minutes and 16 MiB.
+- Filling in the scheduler's arguments, and its folder, environment and input.
+- Reading the options and the JSON, what the report says, and the exit codes 2 and 3.

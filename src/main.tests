@@ -184,6 +184,7 @@ test "if one run can't start, nothing is chosen from those that did" with scenar
 }
 
 test "a run that exits with 0 but prints no plan is reported with its last words" with scenarios {
+  set_time_limit(120s)  // A rerun with damaged options can have thousands of penalties.
   with_tool(() => {
     Exec.register("planner", Script { steps: [:stdout("\{}"), :stderr("gave up\n")] })
     result = run_command(usual)

@@ -25,3 +25,14 @@ assert run.returncode == 0, run.stderr
 assert run.stdout == Path("best").read_text()
 assert run.stderr.count(" passed\n") == 299
 assert run.stderr.splitlines()[200].split() == ["200", "11.000", "chosen"]
+
+# A plan that books every target for the whole night doesn't keep a good one waiting. Following the
+# moon through each of those bookings would take minutes, and no timeout covers the recheck.
+Path("other").write_text(json.dumps({"observations": [
+    {"target": target["name"], "start": dusk.isoformat(), "end": (dusk + 1320 * slot).isoformat()}
+    for target in targets]}))
+run = subprocess.run([os.environ["PROGRAM"], "--targets", "night.json", *options, "--from=195",
+                      "--to=200", "sh", "-c", script], capture_output=True, text=True, timeout=40)
+assert run.returncode == 0, run.stderr
+assert run.stdout == Path("best").read_text()
+assert run.stderr.count(" overlaps an observation of ") == 5

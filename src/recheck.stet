@@ -54,6 +54,12 @@ spec fn is_clear_of_moon(target: Target, site: Site, at: Moment) -> Bool {
 pub fn recheck(plan: Plan, night: Night, site: Site) -> List<Measured> fails Rejection {
   claim succeeds == is_sound(plan, night, site)
 
+  // No timeout covers this, so however a plan books the night, the moon is only followed through it
+  // once. Each observation may add a look at each of its ends.
+  claim if night.start < night.end {
+    sky.moon_separation.calls.size <= (night.end - night.start) / 1m + 2 * plan.observations.size
+  }
+
   var measured = List<Measured>()
   for observation in plan.observations {
     measured.push(measure(observation, night, site) catch fault {

@@ -52,8 +52,28 @@ pub spec fn is_one_at_a_time(observations: [Observation]) -> Bool {
   }
 }
 
-// Observations that take turns between two moments are worth at most all of that time at the top
-// priority.
+spec fn length_micros(observation: Observation) -> Int {
+  observation.end.micros() - observation.start.micros()
+}
+
+pub spec fn booked_micros(observations: [Observation]) -> Int { observations.sum(length_micros) }
+
+// Observations that take turns between two moments add up to at most all of that time.
+pub proof fn fit_in_the_time(observations: [Observation], from: Moment, until: Moment) {
+  require from <= until
+  require every observation in observations { from <= observation.start < observation.end <= until }
+  require is_one_at_a_time(observations)
+  claim booked_micros(observations) <= until.micros() - from.micros()
+  decreases observations.size
+
+  // The others have all ended by the time that the last one starts.
+  if observations.find_max_by(observation => observation.start.micros()) is some(at) {
+    fit_in_the_time(observations.without(at), from, observations[at].start)
+    sum_without(observations, at, length_micros)
+  }
+}
+
+// So they're worth at most all of that time at the top priority.
 pub proof fn worth_at_most_the_time(
   observations: [Observation],
   night: Night,
@@ -67,13 +87,8 @@ pub proof fn worth_at_most_the_time(
   require is_one_at_a_time(observations)
   claim observations.sum(observation => weighted_time(night, observation))
     <= top * (until.micros() - from.micros())
-  decreases observations.size
 
-  // The others have all ended by the time that the last one starts.
-  if observations.find_max_by(observation => observation.start.micros()) is some(at) {
-    last = observations[at]
-    worth_at_most_the_time(observations.without(at), night, top, from, last.start)
-    sum_without(observations, at, observation => weighted_time(night, observation))
-    prove weighted_time(night, last) <= top * (until.micros() - last.start.micros())
-  }
+  fit_in_the_time(observations, from, until)
+  sum_le(observations, one => weighted_time(night, one), one => top * length_micros(one))
+  sum_scaled(observations, top, length_micros, one => top * length_micros(one))
 }

@@ -1,7 +1,7 @@
 // Holds a plan against the target list, by our own astronomy.
 import ./earth { Site }
 import ./night { Night, Target }
-import ./plan { Observation, Plan, is_one_at_a_time }
+import ./plan { Observation, Plan, booked_micros, fit_in_the_time, is_one_at_a_time }
 import ./sky
 
 // The moon moves at most half an arcminute from the nearest of these looks. For a target outside
@@ -60,27 +60,43 @@ pub fn recheck(plan: Plan, night: Night, site: Site) -> List<Measured> fails Rej
     sky.moon_separation.calls.size <= (night.end - night.start) / 1m + 2 * plan.observations.size
   }
 
-  var measured = List<Measured>()
   for observation in plan.observations {
-    measured.push(measure(observation, night, site) catch fault {
-      fail Rejection { observation, fault }
-    })
+    check_booking(observation, night) catch fault { fail Rejection { observation, fault } }
   }
 
   if plan.find_overlap() is some((first, second)) {
     fail Rejection { observation: second, fault: :overlaps(first.target) }
   }
 
+  var measured = List<Measured>()
+  for at, observation in plan.observations {
+    invariant (sky.moon_separation.calls.size - 2 * at) * 1m.micros()
+      <= booked_micros(plan.observations[..at])
+
+    proof fit_in_the_time(plan.observations[..=at], night.start, night.end)
+
+    measured.push(measure(observation, night, site) catch fault {
+      fail Rejection { observation, fault }
+    })
+  }
+
   measured
 }
 
-fn measure(observation: Observation, night: Night, site: Site) -> Measured {
-  claim succeeds == is_allowed(observation, night, site)
-
-  target = night.targets.get(observation.target) else fail Fault.unknown_target
+// Finds the faults that need no astronomy.
+fn check_booking(observation: Observation, night: Night) {
+  if not night.targets.has(observation.target) { fail Fault.unknown_target }
   if observation.end <= observation.start { fail Fault.no_duration }
   if observation.start < night.start or observation.end > night.end { fail Fault.outside_night }
+}
 
+fn measure(observation: Observation, night: Night, site: Site) -> Measured {
+  require night.targets.has(observation.target)
+  require night.start <= observation.start < observation.end <= night.end
+  claim succeeds == is_allowed(observation, night, site)
+  claim sky.moon_separation.calls.size <= (observation.end - observation.start) / 1m + 2
+
+  target = night.targets[observation.target]
   Measured {
     observation,
     start_airmass: checked_airmass(target, site, observation.start),
@@ -99,6 +115,7 @@ fn checked_airmass(target: Target, site: Site, at: Moment) -> F64 {
 fn least_separation(target: Target, site: Site, start: Moment, end: Moment) -> F64 {
   require start < end
   claim succeeds == stays_clear_of_moon(target, site, start, end)
+  claim sky.moon_separation.calls.size <= (end - start) / 1m + 2
 
   var least = checked_separation(target, site, end)
   for step in 0..=(end - start) / moon_interval {

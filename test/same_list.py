@@ -25,5 +25,19 @@ def outcome(line, given):
     return f"exit code {run.returncode}, and the scheduler read {seen.stat().st_size} bytes"
 
 
-found = outcome("cat night.json | {} /dev/stdin", "{targets}")
-assert found == "refused", found
+FILES = ["{} night.json", "{} link.json", '{} "$PWD/night.json"', "< night.json {} night.json"]
+STREAMS = ["cp night.json fifo & trap 'kill $! 2> /dev/null' EXIT; {} fifo"]
+for name in ["/dev/stdin", "/dev/fd/0", "/dev/fd/7", "/proc/self/fd/7"]:
+    STREAMS += ["cat night.json | 7<&0 {} " + name, "< night.json 7<&0 {} " + name]
+
+Path("link.json").symlink_to("night.json")
+os.mkfifo("fifo")
+wrong = []
+for line in FILES + STREAMS:
+    # Any source will do if the scheduler has its own copy.
+    for given in ["{targets}", "night.json"]:
+        found = outcome(line, given)
+        if found != ("refused" if line in STREAMS and given == "{targets}" else "same list"):
+            wrong.append(f"{line} with {given}: {found}")
+
+assert not wrong, "\n".join(wrong)

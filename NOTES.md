@@ -43,4 +43,5 @@
 - If any run can't be started, as when the machine is out of processes, the others are killed and
   nothing is chosen.
 - Schedulers share the tool's folder and environment, get no input, and are killed if the tool is.
-  Each reads the target list for itself, so that has to be a file and not a pipe.
+- Each scheduler reads the target list for itself. So if it's passed as `{targets}`, a pipe or a
+  name such as /dev/stdin is refused. The list mustn't be edited until the runs are over.

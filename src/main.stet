@@ -52,6 +52,18 @@ fn read_night(file: cli.File) -> Night {
   Night.parse(source) catch e { fail Problem.bad_setup("{file.text()}: {e}") }
 }
 
+// In a scheduler these name its own streams, even if ours come from a file.
+const own_streams: List<Text> = ["/dev/stdin", "/dev/fd/", "/proc/self/fd/"]
+
+// Fails if the schedulers wouldn't find what we read there. A pipe can be read only once.
+fn check_shareable(file: cli.File) {
+  stat = io.stat(file.path()) catch e { fail Problem.bad_setup(e.unquoted()) }
+  is_special = stat is some(found) and found.kind is not :file
+  if is_special or own_streams.any(prefix => file.text().starts_with(prefix)) {
+    fail Problem.bad_setup("{file.text()}: has to be an ordinary file, to be passed as \{targets}")
+  }
+}
+
 // What the astronomer asked for. The code builds these itself, so that the claims can check it.
 spec fn Options.range(self) -> Range { Range { first: @from, last: @to, step: @step } }
 spec fn Options.site(self) -> Site { Site { latitude: @latitude, longitude: @longitude } }
@@ -118,6 +130,8 @@ fn run_trials(options: Options) {
   if not scheduler.passes_penalty(arguments) {
     fail Problem.bad_setup(`one of the scheduler's arguments has to contain {penalty}`)
   }
+
+  if scheduler.passes_targets(arguments) { check_shareable(options.targets) }
 
   night = read_night(options.targets)
   site = Site { latitude: options.latitude, longitude: options.longitude }

@@ -166,6 +166,18 @@ test "a mistake in the setup is named before anything runs" with scenarios {
   })
 }
 
+test "a list that's passed on as \{targets} has to be an ordinary file" with scenarios {
+  (name, problem) = each(
+    ("gone.json", "no such file or folder"),
+    ("/dev/stdin", `has to be an ordinary file, to be passed as {targets}`),
+  )
+  with_tool(() => {
+    result = run_command(usual.replace("night.json", name) + ` --list={targets}`)
+    expect result == CommandResult { exit_code: 2, stderr: "moontrials: {name}: {problem}\n" }
+    expect Exec.calls.is_empty()
+  })
+}
+
 test "a missing scheduler is a mistake in the setup" with scenarios {
   with_tool(() => {
     Exec.only_scripts = true

@@ -5,10 +5,15 @@ import ./earth { Site }
 import ./penalties { Penalty, penalty_text }
 
 const penalty_mark = `{penalty}`
+const targets_mark = `{targets}`
 
 // Without that, every run would be the same one.
 pub fn passes_penalty(arguments: [Text]) -> Bool {
   arguments.any(argument => argument.contains(penalty_mark))
+}
+
+pub fn passes_targets(arguments: [Text]) -> Bool {
+  arguments.any(argument => argument.contains(targets_mark))
 }
 
 pub fn command(
@@ -23,7 +28,7 @@ pub fn command(
       .replace(penalty_mark, penalty_text(penalty))
       .replace(`{latitude}`, "{site.latitude}")
       .replace(`{longitude}`, "{site.longitude}")
-      .replace(`{targets}`, exec.path_argument(targets))  // Last, since a name may have braces.
+      .replace(targets_mark, exec.path_argument(targets))  // Last, since a name may have braces.
   })
 
   exec.any_program(program, words)

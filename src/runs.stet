@@ -2,7 +2,7 @@
 part run_invariants
 
 import children { Children }
-import exec
+import exec { Exec }
 import tasks
 import ./penalties { Penalty, Range }
 
@@ -58,6 +58,19 @@ pub fn run_all(range: Range, limits: Limits, command_for: fn(Penalty) -> Command
   claim before exec.start(_, options) { options.group is :tree(_) }
   claim before Children<Penalty>.add(timeout: allowed) { allowed == limits.timeout }
   claim Children<Penalty>.set_time_limit never called
+
+  // Until its time is up, a run is left alone unless it has printed too much.
+  claim before Children<Penalty>.stop(key: penalty) {
+    printed_by(penalty).size > limits.max_plan_bytes
+  }
+
+  claim Children<Penalty>.pause never called and Children<Penalty>.stop_all never called
+  claim never uses Exec.signal except [exec.start, Children.add, Children.wait, Children.stop]
+
+  // However a run ends, the others go on.
+  claim if fails {
+    exec.start returned :not_runnable or exec.start returned :failed(_)
+  }
 
   // A run is only started while there's room for it.
   claim before exec.start(_, _) { running() < limits.jobs }

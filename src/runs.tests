@@ -70,6 +70,14 @@ test "only so many run at once, and waiting for a turn doesn't count against the
   expect (Clock.monotonic() - began) / 50s == rounds
 }
 
+test "no exit code costs the other runs their plans" {
+  code = each(1..=255)
+  healthy = Script { steps: [:sleep(1s), :stdout("plan")] }
+  runs = play([healthy, Script { code }, healthy], jobs: 2).sorted_by(run => run.penalty)
+  expect runs.map(run => run.ending)
+    == [finished("plan"), :failed(:exit_code(code)), finished("plan")]
+}
+
 test "a scheduler that can't start ends the search" {
   expect play([Script { steps: [:sleep(1h)] }, Script { runnable: false }]) fails CannotStart {
     reason: "it isn't a program",

@@ -37,6 +37,7 @@ case $1 in
   15) plan 15 12:00; kill -STOP $$ ;;
   16) sleep 60 & echo $! > pid.16; wait ;;
   17) until [ -s pid.16 ]; do sleep 0.1; done; plan 17 08:00; chmod -x planner ;;
+  19) yes progress | head -c 20000000 >&2; plan 19 08:00 ;;
 esac
 END
 chmod +x planner
@@ -93,6 +94,9 @@ grep -q '^ *10 .* printed more' report || fail "expected the run for penalty 10 
 # A scheduler shares the tool's folder and environment, but not its input.
 echo typed | (export SEEING=good; trials --from 12 --to 12) || true
 grep -qF "(it said: good in $(pwd -P) with [])" report || fail "expected the tool's surroundings"
+
+# A run may log as much as it likes.
+(trials --from 19 --to 19 --timeout 30s) || fail "expected the plan of a run that logs a lot"
 
 # A run can't dodge the timeout by flooding its errors, closing its streams or pausing.
 if (trials --from 13 --to 15 --timeout 1s); then fail "expected no plan"; fi

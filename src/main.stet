@@ -118,9 +118,16 @@ fn run_trials(options: Options) {
       }
   }
 
-  // Each run's command is filled in with its own penalty, and nothing else is run.
+  // Each run's command is filled in with its own penalty, and with the list and the site that its
+  // plan will be judged by. Nothing else is run.
   claim before runs.start(penalty, command) {
     last scheduler.command(penalty: penalty) returned filled and identical(filled, command)
+  }
+
+  claim before scheduler.command(_, words, list, place, _) {
+    words == options.arguments.texts()
+      and identical(list, options.targets.path())
+      and identical(place, options.site())
   }
 
   claim never uses programs except [runs.run_all]

@@ -70,6 +70,18 @@ test "the scheduler's arguments are filled in, and its options are left to it" w
   })
 }
 
+test "the scheduler is told of a site in any quarter of the world" with scenarios {
+  run_as_written()
+  latitude = each("-30.2407", "28.7606")
+  longitude = each("-70.7366", "149.0644")
+  with_tool(() => {
+    Exec.register("planner", prints(good_plan()))
+    options = setup.replace("31.96", latitude).replace("-111.6", longitude)
+    _ = run_command(options + ` planner {latitude} {longitude} {penalty}`)
+    expect Exec.calls[0] == ["planner", latitude, longitude, "0"]
+  })
+}
+
 test "each penalty from --from to --to reaches the scheduler, in every place that's marked"
     with scenarios {
   // A damaged range can have millions of penalties. Other tests damage the options.

@@ -1,4 +1,6 @@
+import ./earth
 import ./helpers { is_near, kitt_peak, observe, tonight, tonight_at }
+import ./moon
 
 fn fault_in(observations: [Observation], night: Night = tonight()) -> Fault? {
   _ = recheck(Plan { observations }, night, kitt_peak) catch rejection { return rejection.fault }
@@ -67,6 +69,47 @@ test "the moon counts in the middle of an observation" {
 
   expect least > 0.25
   expect is_near(measure(long, night, kitt_peak).moon_deg, least, within: 0.0002)
+}
+
+// Returns a target that the moon passes at this moment, that many degrees to one side.
+fn passed_by_moon(site: Site, at: Moment, degrees: F64) -> Target {
+  toward = moon.position(at) - site.position(at)
+  aside = toward.cross(moon.position(at + 1s) - site.position(at + 1s))
+  angle = degrees.to_radians()
+  of_date = toward * (angle.cos() / toward.length()) + aside * (angle.sin() / aside.length())
+  v = earth.precession(at).inverse().rotate(of_date)
+  Target {
+    ..tonight().targets["M45"],
+    ra_deg: (v.y.atan2(v.x).to_degrees() + 360.0) % 360.0,
+    dec_deg: v.z.asin().to_degrees(),
+    min_moon_deg: 0.0,
+  }
+}
+
+type HourOfSaros = Int where 0 <= it <= 18 * 366 * 24
+
+test "the most that the moon can gain halfway between two looks" (site: Site, hour: HourOfSaros) {
+  (degrees, most) = each((0.0, 0.008), (0.25, 0.0002), (30.0, 0.00001))
+  at = tonight_at("00:00") + hour * 1h
+  target = passed_by_moon(site, at, degrees)
+  expect is_near(sky.moon_separation(site, target.star(), at), degrees, within: 1e-6)
+  expect least_separation(target, site, at - 150s, at + 150s) < degrees + most
+}
+
+// The spec asks only about the ends. NOTES.md asks the owner whether that's enough.
+test "a target may set and rise again during an observation" {
+  site = Site { latitude: 65.0, longitude: 0.0 }
+  var night = Night { ..tonight(), start: tonight_at("16:00") - 24h }
+  night.targets["M45"] = Target {
+    ..night.targets["M45"],
+    ra_deg: 290.0,
+    dec_deg: 20.0,
+    airmass_limit: 3.0,
+  }
+
+  long = Observation { target: "M45", start: night.start, end: tonight_at("07:00") }
+  expect sky.airmass(site, night.targets["M45"].star(), tonight_at("00:00")) is none
+  expect recheck(Plan { observations: [long] }, night, site).size == 1
 }
 
 test "a plan gets no credit for time that can't be observed" {

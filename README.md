@@ -43,8 +43,9 @@ and you can add others for your scheduler.
 
 ## The scheduler
 It's any program that prints a plan and exits with 0. In its arguments, `{penalty}`, `{targets}`,
-`{latitude}` and `{longitude}` are filled in, and only the first is required. The plan may have
-other fields, which aren't read.
+`{latitude}` and `{longitude}` are filled in, and only the first is required. To be passed as
+`{targets}`, the list has to be an ordinary file and not a pipe. The plan may have other fields,
+which aren't read.
 
     {"observations": [
       {"target": "M42", "start": "2027-01-18T04:00:00Z", "end": "2027-01-18T05:00:00Z"}
@@ -62,14 +63,18 @@ tolerance is given, so have your scheduler keep a small margin.
 ## What's proved, and what's tested
 Proved:
 - **The penalties.** The plan is chosen from exactly one run for each penalty from `--from` to
-  `--to`, by `--step`, and from no other run. Each run's command is made for its own penalty.
+  `--to`, by `--step`, and from no other run. Each run's command is made from its own penalty and
+  your arguments, target list and site.
 - **The limits.** There are never more than `--jobs` runs going, or one for each CPU without it.
   Each run is given `--timeout` as its time limit, and no plan over `--max-plan-bytes` is printed.
+  Short of its time limit, the tool only stops a run that printed more than that, or all of them if
+  one can't be started or the tool itself is ended.
 - **The runs.** A run counts as finished exactly when its scheduler exited with 0 by itself, and all
   of its output was read and fit the limit. The printed plan is all the output of a finished run.
 - **The recheck.** A finished run's plan is accepted exactly when it can be read and meets the three
   conditions above, for the site that you gave and the times and limits in the `--targets` file.
-  Only an accepted plan is printed.
+  Only an accepted plan is printed. For any plan, the moon is looked at no more than once for each
+  minute of the night and twice for each observation.
 - **The choice.** No accepted plan has more priority-weighted time than the printed one, or as much
   with a smaller penalty. The same runs give the same plan, in whatever order they ended. No plan is
   worth more than the whole night at the list's top priority.
@@ -82,6 +87,8 @@ Where the proofs stop:
   one minute's look and the next.
 - They take the word of Stet's libraries for what the command line and the JSON say, and for what
   each process printed and how it ended.
+- They don't say how soon a run is killed once its time is up. One that ends first counts as
+  finished (see NOTES.md).
 - They don't say that the tool finishes, or that it can't panic.
 
 Checked on every run: that output and exits come only from schedulers that are running, so that each
@@ -90,8 +97,10 @@ exits once. Otherwise the tool panics, and prints no plan.
 Only tested:
 - The astronomy, against Meeus's worked examples, two total eclipses, and the example scheduler's
   different formulas at 100 random sites.
+- That between two looks the moon comes under 0.008 degrees closer than was seen.
 - That a run really is killed, with all that it started, at its time limit, when it prints too much
   or when the tool is stopped. These are tried on real processes, and the first two in simulation.
 - That all the `--jobs` are used, and the defaults of 5 minutes and 16 MiB.
 - Filling in the scheduler's arguments, and its folder, environment and input.
+- That a pipe, or one of the tool's own streams by its usual name, is refused as `{targets}`.
 - Reading the options and the JSON, what the report says, and the exit codes 2 and 3.

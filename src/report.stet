@@ -17,6 +17,10 @@ pub fn text(comparison: Comparison) -> Text {
 
   var report = unicode.format_table(rows, [:right, :right])
   if comparison.winner is some(winner) { report.add("\n{winner_text(winner)}") }
+  if comparison.is_won_by_largest() {
+    report.add("The chosen penalty is the largest tried, so the range may be too short.\n")
+  }
+
   report
 }
 

@@ -1,7 +1,9 @@
 import json
-import ./helpers { kitt_peak, observe, tonight }
+import ./helpers { kitt_peak, observe, plan_text, tonight }
 import ./plan { Observation, Plan }
-import ./runs { Run }
+import ./runs { Ending, Run }
+
+const too_short = "The chosen penalty is the largest tried, so the range may be too short."
 
 fn report_on(observations: [Observation]) -> Text {
   run = Run { penalty: 1, ending: :finished(json.encode(Plan { observations }).into_bytes()) }
@@ -21,7 +23,17 @@ test "each fault is put in words" {
 }
 
 test "a winner that observes nothing is pointed out" {
-  expect report_on([]).ends_with("0.000  chosen\n\nThe chosen plan observes nothing.")
+  expect report_on([]).ends_with("0.000  chosen\n\nThe chosen plan observes nothing.\n{too_short}")
+}
+
+test "the range is called short just if no larger penalty than the winner's was tried" {
+  good = Ending.finished(plan_text("M42", "04:00", "06:00").into_bytes())
+  killed = Ending.failed(:timed_out)
+  (smaller, larger, is_short) =
+    each((killed, good, true), (good, killed, false), (good, good, false), (killed, killed, false))
+  ended = [Run { penalty: 2, ending: larger }, Run { penalty: 1, ending: smaller }]
+  report = text(trials.compare(ended, tonight(), kitt_peak))
+  expect report.ends_with("\n{too_short}\n") == is_short
 }
 
 test "a scheduler can't add a line or a color to the report" {

@@ -23,6 +23,11 @@ pub data Winner { penalty: Penalty, passed: Passed }
 // There's no winner if no plan passed.
 pub data Comparison { trials: List<Trial>, winner: Winner? }
 
+// Whether there's a winner, and no larger penalty has been tried.
+pub fn Comparison.is_won_by_largest(self) -> Bool {
+  @winner is some(winner) and @trials.all(trial => trial.penalty <= winner.penalty)
+}
+
 // Returns the run's priority-weighted time, or none unless it finished and its plan is sound.
 pub spec fn merit(run: Run, night: Night, site: Site) -> Int? {
   :finished(output) = run.ending else return none

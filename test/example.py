@@ -50,7 +50,8 @@ for _ in range(100):
         {"start": dusk.isoformat(), "end": (dusk + 600 * minute).isoformat(), "targets": targets}))
     Path("plan.0").write_text(json.dumps({"observations": observations}))
     rows = trials("night.json", *site, 0, "cat", "plan.{penalty}")
-    for row, (first, last, moon) in zip(rows[5:], expected, strict=True):
+    assert " ".join(rows[-1]).endswith("so the range may be too short."), rows
+    for row, (first, last, moon) in zip(rows[5:-1], expected, strict=True):
         assert abs(float(row[3]) - first) < 0.003, (site, row, first)
         assert abs(float(row[5]) - last) < 0.003, (site, row, last)
         assert abs(float(row[6]) - moon) < 0.5, (site, row, moon)

@@ -76,7 +76,7 @@ fn run_trials(options: Options) {
     any read_night(_) returned listed {
       any runs.run_all(_, _, _) returned ended {
         any trials.compare(_, _, _) returned compared {
-          runs.is_one_per_penalty(ended, options.range())
+          runs.is_one_per_penalty(ended, :range(options.range()))
             and compared.winner is some(best)
             and printed == best.passed.output
             and trials.is_best(best, ended, listed, options.site())
@@ -95,7 +95,7 @@ fn run_trials(options: Options) {
   claim if fails :no_plan {
     any read_night(_) returned listed {
       any runs.run_all(_, _, _) returned ended {
-        runs.is_one_per_penalty(ended, options.range())
+        runs.is_one_per_penalty(ended, :range(options.range()))
           and every run in ended { trials.merit(run, listed, options.site()) is none }
       }
     }
@@ -150,7 +150,7 @@ fn run_trials(options: Options) {
   }
 
   // Rechecking waits until every run is over, so that it can't hold one up past its timeout.
-  all_runs = runs.run_all(range, limits, penalty => {
+  all_runs = runs.run_all(:range(range), limits, penalty => {
     scheduler.command(options.scheduler.setting(), arguments, options.targets.path(), site, penalty)
   }) catch e {
     name = options.scheduler.text()

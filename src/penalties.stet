@@ -1,4 +1,4 @@
-// The range of penalties to try.
+// Penalties, and the sets of them that are tried together.
 
 // Penalties are exact, so that three steps of 0.1 end at 0.3 and not just past it.
 pub type Penalty = Decimal(6)
@@ -29,6 +29,44 @@ pub fn Range.after(self, penalty: Penalty) -> Penalty? {
 
   next = try penalty.checked_add(@step)
   if next <= @last { next } else { none }
+}
+
+// The penalties that are run together. A range isn't written out, since it may have billions.
+pub type Batch = range(Range) | listed(List<Penalty>)
+
+pub spec fn Batch.has(self, penalty: Penalty) -> Bool {
+  match self {
+    :range(range) => range.has(penalty)
+    :listed(penalties) => penalties.has(penalty)
+  }
+}
+
+// Returns the smallest penalty, or none if the batch is empty.
+pub fn Batch.first(self) -> Penalty? {
+  claim if result is some(first) { @has(first) }
+  claim every other: Penalty {
+    if @has(other) { result is some(first) and first <= other }
+  }
+
+  match self {
+    :range(range) => range.first
+    :listed(penalties) => penalties.min()
+  }
+}
+
+// Returns the next larger penalty, or none after the largest.
+pub fn Batch.after(self, penalty: Penalty) -> Penalty? {
+  claim if @has(penalty) and result is some(next) { @has(next) and next > penalty }
+  claim if @has(penalty) {
+    every other: Penalty {
+      if @has(other) and other > penalty { result is some(next) and next <= other }
+    }
+  }
+
+  match self {
+    :range(range) => range.after(penalty)
+    :listed(penalties) => penalties.filter(other => other > penalty).min()
+  }
 }
 
 // Returns the shortest form, such as 0.5 or 10.

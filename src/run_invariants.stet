@@ -1,19 +1,19 @@
 // What stays true each time around the loops in `run_all`. Only its proof uses these.
 part of runs
 
-// Each penalty in the range is in just one place: ended, running or still to be started.
+// Each penalty in the batch is in just one place: ended, running or still to be started.
 spec fn is_accounted_for(
   runs: [Run],
   captures: Map<Penalty, Capture>,
   waiting: Penalty?,
-  range: Range,
+  batch: Batch,
 ) -> Bool {
-  (if waiting is some(next) { range.has(next) })
+  (if waiting is some(next) { batch.has(next) })
     and running() == captures.size
     and runs.all_distinct(run => run.penalty)
     and every penalty: Penalty {
       runs.count(run => run.penalty == penalty) + (if captures.has(penalty) { 1 } else { 0 })
-        == if has_had_turn(penalty, range, waiting) { 1 } else { 0 }
+        == if has_had_turn(penalty, batch, waiting) { 1 } else { 0 }
     }
 }
 
@@ -22,7 +22,7 @@ spec fn is_recorded(
   runs: [Run],
   captures: Map<Penalty, Capture>,
   waiting: Penalty?,
-  range: Range,
+  batch: Batch,
   limits: Limits,
 ) -> Bool {
   (every run in runs { is_faithful(run, limits) })
@@ -30,12 +30,12 @@ spec fn is_recorded(
       capture.holds(printed_by(penalty), limits.max_plan_bytes)
     })
     and every penalty: Penalty {
-      has_had_turn(penalty, range, waiting) or printed_by(penalty).size == 0
+      has_had_turn(penalty, batch, waiting) or printed_by(penalty).size == 0
     }
 }
 
-spec fn has_had_turn(penalty: Penalty, range: Range, waiting: Penalty?) -> Bool {
-  range.has(penalty) and if waiting is some(next) { penalty < next } else { true }
+spec fn has_had_turn(penalty: Penalty, batch: Batch, waiting: Penalty?) -> Bool {
+  batch.has(penalty) and if waiting is some(next) { penalty < next } else { true }
 }
 
 spec fn Capture.holds(self, printed: [u8], max_bytes: Int) -> Bool {

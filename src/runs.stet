@@ -4,7 +4,7 @@ part run_invariants
 import children { Children }
 import exec { Exec }
 import tasks
-import ./penalties { Penalty, Range }
+import ./penalties { Batch, Penalty }
 
 pub type Positive = Int where it > 0, "has to be over 0"
 
@@ -36,16 +36,16 @@ const helper_grace = 1s
 // What a running scheduler has printed so far.
 type Capture { output: List<u8> = [], errors: List<u8> = [], is_too_large: Bool = false }
 
-// Whether there's exactly one run for each penalty in the range, and no other.
-pub spec fn is_one_per_penalty(runs: [Run], range: Range) -> Bool {
+// Whether there's exactly one run for each penalty in the batch, and no other.
+pub spec fn is_one_per_penalty(runs: [Run], batch: Batch) -> Bool {
   every penalty: Penalty {
-    runs.count(run => run.penalty == penalty) == if range.has(penalty) { 1 } else { 0 }
+    runs.count(run => run.penalty == penalty) == if batch.has(penalty) { 1 } else { 0 }
   }
 }
 
 // Returns a run for each penalty, in the order that they ended.
-pub fn run_all(range: Range, limits: Limits, command_for: fn(Penalty) -> Command) -> List<Run> {
-  claim if succeeds { is_one_per_penalty(result, range) }
+pub fn run_all(batch: Batch, limits: Limits, command_for: fn(Penalty) -> Command) -> List<Run> {
+  claim if succeeds { is_one_per_penalty(result, batch) }
   claim if succeeds { result.all_distinct(run => run.penalty) }  // `reruns_agree` needs this.
   claim if succeeds {
     every run in result { is_faithful(run, limits) }
@@ -76,16 +76,16 @@ pub fn run_all(range: Range, limits: Limits, command_for: fn(Penalty) -> Command
   claim before exec.start(_, _) { running() < limits.jobs }
 
   var schedulers = Children<Penalty>.new(max_queued_bytes: 0)
-  var captures = Map<Penalty, Capture>(), runs = List<Run>(), waiting: Penalty? = range.first
+  var captures = Map<Penalty, Capture>(), runs = List<Run>(), waiting: Penalty? = batch.first()
   while waiting is not none or not captures.is_empty() {
-    invariant is_accounted_for(runs, captures, waiting, range)
-    invariant is_recorded(runs, captures, waiting, range, limits)
+    invariant is_accounted_for(runs, captures, waiting, batch)
+    invariant is_recorded(runs, captures, waiting, batch, limits)
 
     if captures.size < limits.jobs and waiting is some(penalty) {
       started = start(penalty, command_for(penalty))
       if not schedulers.add(penalty, started, timeout: limits.timeout) { panic("penalties differ") }
       captures[penalty] = Capture {}
-      waiting = range.after(penalty)
+      waiting = batch.after(penalty)
 
       // Only a wait reads output and enforces timeouts, and starting many runs can take seconds.
       tasks.limit_waits(0s, () => schedulers.wait())
@@ -94,8 +94,8 @@ pub fn run_all(range: Range, limits: Limits, command_for: fn(Penalty) -> Command
     }
 
     while schedulers.next() is some(event) {
-      invariant is_accounted_for(runs, captures, waiting, range)
-      invariant is_recorded(runs, captures, waiting, range, limits)
+      invariant is_accounted_for(runs, captures, waiting, batch)
+      invariant is_recorded(runs, captures, waiting, batch, limits)
 
       match event {
         :output(penalty, bytes) => {

@@ -1,4 +1,5 @@
 import exec { FakeExec, FakeStreams, Script, Scripts }
+import ./penalties { Range }
 
 with Exec, Scripts = FakeExec.new(), Net = FakeStreams.new()
 
@@ -7,7 +8,7 @@ fn play(scripts: [Script], jobs: Positive = 9) -> List<Run> {
   for index, script in scripts { Exec.register("scheduler", script, ["{index}"]) }
   range = Range { first: 0, last: Penalty(scripts.size - 1), step: 1 }
   limits = Limits { jobs, timeout: 1m, max_plan_bytes: 10 }
-  run_all(range, limits, penalty => "scheduler {penalty.to_int(:down)}")
+  run_all(:range(range), limits, penalty => "scheduler {penalty.to_int(:down)}")
 }
 
 fn finished(output: Str) -> Ending { :finished(copy output.bytes) }
@@ -103,11 +104,20 @@ test "every penalty runs once" (paces: List<Pace>, jobs: Jobs) {
   }
 }
 
+test "each listed penalty runs once, however the list is written" (listed: List<i8>, jobs: Jobs) {
+  Exec.register("scheduler", Script {})
+  penalties = listed.map(number => Penalty(Int(number)))
+  limits = Limits { jobs, timeout: 1m, max_plan_bytes: 10 }
+  runs = run_all(:listed(penalties), limits, penalty => "scheduler --at={penalty.to_int(:down)}")
+  expect runs.map(run => run.penalty).sorted() == Set.of(penalties).keys().sorted()
+  expect Exec.calls.size == runs.size
+}
+
 test "the first runs are watched while the rest are being started" {
   Exec.register("scheduler", Script {})
   Exec.register("scheduler", Script { steps: [:sleep(5s)] }, ["0"])
   limits = Limits { jobs: 10, timeout: 2s, max_plan_bytes: 10 }
-  runs = run_all(Range { first: 0, last: 9, step: 1 }, limits, penalty => {
+  runs = run_all(:range(Range { first: 0, last: 9, step: 1 }), limits, penalty => {
     _ = tasks.sleep(1s)  // This stands for a slow start.
     "scheduler {penalty.to_int(:down)}"
   })

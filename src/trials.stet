@@ -16,7 +16,9 @@ pub type Verdict =
   | not_a_plan(reason: Text)
   | rejected(Rejection)
 
-pub data Trial { penalty: Penalty, verdict: Verdict, last_error: Text }
+pub type Round = Int where it >= 0, "can't be negative"
+
+pub data Trial { penalty: Penalty, round: Round, verdict: Verdict, last_error: Text }
 
 pub data Winner { penalty: Penalty, passed: Passed }
 
@@ -70,28 +72,41 @@ pub spec fn is_best(winner: Winner, all_runs: [Run], night: Night, site: Site) -
     }
 }
 
-pub fn compare(all_runs: [Run], night: Night, site: Site) -> Comparison {
-  claim match result.winner {
+// Whether this is the best of the runs, or is none because no run passes.
+pub spec fn is_choice(choice: Winner?, all_runs: [Run], night: Night, site: Site) -> Bool {
+  match choice {
     some(winner) => is_best(winner, all_runs, night, site)
     none => every run in all_runs { merit(run, night, site) is none }
   }
+}
+
+// Compares the runs of one round.
+pub fn compare(all_runs: [Run], night: Night, site: Site, round: Round = 0) -> Comparison {
+  claim is_choice(result.winner, all_runs, night, site)
 
   var trials = List<Trial>(), winner: Winner? = none
   for at, run in all_runs {
-    invariant match winner {
-      some(leader) => is_best(leader, all_runs[..at], night, site)
-      none => every done in all_runs[..at] { merit(done, night, site) is none }
-    }
+    invariant is_choice(winner, all_runs[..at], night, site)
 
     verdict = judge(run, night, site)
     if verdict is :passed(passed) and takes_lead(passed.score, run.penalty, winner) {
       winner = Winner { penalty: run.penalty, passed }
     }
 
-    trials.push(Trial { penalty: run.penalty, verdict, last_error: run.last_error })
+    trials.push(Trial { penalty: run.penalty, round, verdict, last_error: run.last_error })
   }
 
   Comparison { trials: trials.sorted_by(trial => trial.penalty), winner }
+}
+
+// Takes in another round, without rechecking any plan again.
+pub fn Comparison.add(edit self, take later: Comparison) {
+  Comparison { trials, winner } = take later
+  @trials.append(trials)
+  @trials.sort_by(trial => trial.penalty)
+  if take winner is some(rival) and takes_lead(rival.passed.score, rival.penalty, @winner) {
+    @winner = rival
+  }
 }
 
 fn takes_lead(score: Score, penalty: Penalty, winner: Winner?) -> Bool {

@@ -56,9 +56,12 @@ fn Outcome.ending(self) -> runs.Ending {
   :finished(output.into_bytes())
 }
 
-test "the first of the best plans wins, in any order of ending" (
+type Split = Int where 0 <= it <= 5
+
+test "the first of the best plans wins, in any order of ending and in either round" (
   outcomes: [Outcome; 5],
   seed: u64,
+  split: Split,
 ) {
   var all_runs = List<Run>(), expected: Penalty? = none, most = -1
   for index, outcome in outcomes {
@@ -74,4 +77,14 @@ test "the first of the best plans wins, in any order of ending" (
   comparison = compare(all_runs, tonight(), kitt_peak)
   expect comparison.winner?.penalty == expected
   expect comparison.trials.map(trial => trial.penalty.to_int(:down)) == [0, 1, 2, 3, 4]
+
+  var in_rounds = compare(all_runs[..split], tonight(), kitt_peak)
+  in_rounds.add(compare(all_runs[split..], tonight(), kitt_peak, round: 1))
+  expect in_rounds.winner == comparison.winner
+  expect in_rounds.trials == comparison.trials.map(trial => {
+    Trial {
+      ..trial,
+      round: if all_runs[..split].any(run => run.penalty == trial.penalty) { 0 } else { 1 },
+    }
+  })
 }

@@ -1,5 +1,7 @@
+import exec { Script }
 import json
 import time
+import server/scenarios { CommandResult }
 import ./earth { Site }
 import ./night { Night }
 import ./plan { Observation, Plan }
@@ -37,4 +39,14 @@ pub fn observe(target: Str, start: Str, end: Str) -> Observation {
 // What a scheduler prints for a plan with one observation.
 pub fn plan_text(target: Str, start: Str, end: Str) -> Text {
   json.encode(Plan { observations: [observe(target, start, end)] })
+}
+
+pub fn prints(plan: Str, after: Duration = 0s) -> Script {
+  Script { steps: [:sleep(after), :stdout(plan)] }
+}
+
+// Returns the rows of the report's first table, without its padding.
+pub fn verdicts(result: CommandResult) -> List<Text> {
+  table_text = result.stderr.cut_text("\n\n").0
+  table_text.lines()[1..].map(row => row.words().list().join(" "))
 }

@@ -9,7 +9,8 @@ import ./penalties { Penalty, Range, Step, penalty_text }
 import ./report
 import ./runs { Limits, Positive }
 import ./scheduler
-import ./trials
+import ./search { Search, ended_runs }
+import ./trials { Round }
 
 type Timeout = Duration where it > 0s, "has to be over 0s"
 
@@ -22,6 +23,7 @@ data Options {
   from: Penalty,                        // the smallest penalty to try
   to: Penalty,                          // the largest
   step: Step,                           // the gap between penalties
+  refine: Round = 0,                    // how many more rounds may home in on the best penalty
   timeout: Timeout = 5m,                // kill a run that takes longer than this
   jobs: Positive?,                      // how many runs at once, if not one for each CPU
   max_plan_bytes: Positive = 16 << 20,  // kill a run that prints more than this
@@ -35,6 +37,7 @@ Options is cli.Cli {
   from as "--from PENALTY",
   to as "--to PENALTY",
   step as "--step PENALTY",
+  refine as "--refine ROUNDS",
   scheduler as "SCHEDULER",
   arguments as "ARGUMENT"
 }
@@ -65,24 +68,32 @@ fn check_shareable(file: cli.File) {
 }
 
 // What the astronomer asked for. The code builds these itself, so that the claims can check it.
-spec fn Options.range(self) -> Range { Range { first: @from, last: @to, step: @step } }
+spec fn Options.search(self) -> Search {
+  Search { range: Range { first: @from, last: @to, step: @step }, rounds: @refine }
+}
+
 spec fn Options.site(self) -> Site { Site { latitude: @latitude, longitude: @longitude } }
 
 fn run_trials(options: Options) {
-  // What's printed is the best plan of one run for each penalty that was asked for, by this target
-  // list and at this site.
+  // What's printed is the best plan of all the runs of a whole search, by this target list and at
+  // this site.
   claim never uses Stdout except [io.write_stdout]
   claim before io.write_stdout(printed) {
     any read_night(_) returned listed {
-      any runs.run_all(_, _, _) returned ended {
-        any trials.compare(_, _, _) returned compared {
-          runs.is_one_per_penalty(ended, :range(options.range()))
-            and compared.winner is some(best)
-            and printed == best.passed.output
-            and trials.is_best(best, ended, listed, options.site())
-        }
+      any Search.run(_, _, _, _, _) returned found {
+        found.comparison.winner is some(best)
+          and printed == best.passed.output
+          and trials.is_best(best, ended_runs(), listed, options.site())
       }
     }
+  }
+
+  // The search is the one that was asked for, and its leaders are judged as the printed plan is.
+  claim before Search.run(asked, _, judged_by, place, _) {
+    asked == options.search()
+      and identical(place, options.site())
+      and last read_night returned listed
+      and identical(judged_by, listed)
   }
 
   // Success means that the report and one plan were written in full.
@@ -91,18 +102,16 @@ fn run_trials(options: Options) {
     io.write_stdout returned _ and Stderr.write called and Stderr.write never returned :failed(_)
   }
 
-  // It only says that no plan passes once every penalty has had its run.
+  // It only says that no plan passes once the search is over.
   claim if fails :no_plan {
     any read_night(_) returned listed {
-      any runs.run_all(_, _, _) returned ended {
-        runs.is_one_per_penalty(ended, :range(options.range()))
-          and every run in ended { trials.merit(run, listed, options.site()) is none }
-      }
+      Search.run returned _
+        and every run in ended_runs() { trials.merit(run, listed, options.site()) is none }
     }
   }
 
-  // Once the runs are over, only a failed write can keep a plan that passes from being printed.
-  claim if fails :bad_setup(_) { runs.run_all never returned _ }
+  // Once the search is over, only a failed write can keep a plan that passes from being printed.
+  claim if fails :bad_setup(_) { Search.run never returned _ }
   claim if fails :output_lost(_, _) { io.write_stdout called }
 
   // The target list is the one that --targets names.
@@ -131,7 +140,8 @@ fn run_trials(options: Options) {
   }
 
   claim never uses programs except [runs.run_all]
-  claim runs.run_all.calls.size <= 1
+  claim never uses programs except [Search.run]
+  claim Search.run.calls.size <= 1
 
   arguments = options.arguments.texts()
   if not scheduler.passes_penalty(arguments) {
@@ -149,18 +159,16 @@ fn run_trials(options: Options) {
     max_plan_bytes: options.max_plan_bytes,
   }
 
-  // Rechecking waits until every run is over, so that it can't hold one up past its timeout.
-  all_runs = runs.run_all(:range(range), limits, penalty => {
+  outcome = Search { range, rounds: options.refine }.run(limits, night, site, penalty => {
     scheduler.command(options.scheduler.setting(), arguments, options.targets.path(), site, penalty)
   }) catch e {
     name = options.scheduler.text()
     fail Problem.bad_setup("can't start {name} for penalty {penalty_text(e.penalty)}: {e.reason}")
   }
 
-  comparison = trials.compare(all_runs, night, site)
-  reported = Stderr.write(report.text(comparison))
+  reported = Stderr.write(report.text(outcome, shows_rounds: options.refine > 0))
 
-  winner = comparison.winner else fail Problem.no_plan
+  winner = outcome.comparison.winner else fail Problem.no_plan
   io.write_stdout(winner.passed.output) catch e { fail Problem.output_lost("plan", "{e}") }
 
   // Only the report shows that some runs were killed, so losing it isn't a success.

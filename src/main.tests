@@ -1,7 +1,7 @@
 // These tests run the real main on a simulated machine, with scripted schedulers.
 import exec { Script }
 import server/scenarios { CommandResult, run_command, start_command }
-import ./helpers { plan_text, target_list }
+import ./helpers { plan_text, prints, target_list, verdicts }
 
 const setup = "--targets night.json --latitude 31.96 --longitude -111.6 --from 0 --to 1 --step 0.25"
 const usual = setup + ` --timeout 10s --jobs 3 planner {penalty}`
@@ -9,10 +9,6 @@ const usual = setup + ` --timeout 10s --jobs 3 planner {penalty}`
 fn with_tool(scene: fn()) {
   files: List<(Str, [u8])> = [("night.json", target_list.bytes), ("bad.json", "\{}".bytes)]
   scenarios.run(main, autostart: false, files: files, scene)
-}
-
-fn prints(plan: Str, after: Duration = 0s) -> Script {
-  Script { steps: [:sleep(after), :stdout(plan)] }
 }
 
 fn good_plan() -> Text { plan_text("M42", "04:00", "06:00") }
@@ -111,12 +107,6 @@ test "the target list's name isn't taken for a mark or an option" with scenarios
   })
 }
 
-// Returns the rows of the report's first table, without its padding.
-fn verdicts(result: CommandResult) -> List<Text> {
-  table_text = result.stderr.cut_text("\n\n").0
-  table_text.lines()[1..].map(row => row.words().list().join(" "))
-}
-
 test "as many run at once as --jobs says, or one for each CPU" with scenarios {
   (option, jobs) = each(("--jobs 1", 1), ("--jobs 3", 3), ("--jobs 13", 13), ("", 4))
   with_tool(() => {
@@ -166,6 +156,8 @@ test "a mistake in the setup is named before anything runs" with scenarios {
     ("-111.6", "181", "--longitude"),
     ("--from 0", "--from 2", "--from is above --to"),
     ("0.25", "0", "--step"),
+    ("--jobs 3", "--refine -1", "--refine"),
+    ("--jobs 3", "--refine 1.5", "--refine"),
     ("10s", "0s", "--timeout"),
     ("--jobs 3", "--jobs 0", "--jobs"),
     ("--jobs 3", "--max-plan-bytes 0", "--max-plan-bytes"),

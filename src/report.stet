@@ -6,22 +6,36 @@ import ./penalties { penalty_text }
 import ./plan { Score }
 import ./recheck { Fault, Measured }
 import ./runs { Failure }
+import ./search { Outcome }
 import ./trials { Comparison, Trial, Winner }
 
 // All text from a scheduler goes through format_table, which replaces its control characters.
-pub fn text(comparison: Comparison) -> Text {
-  var rows: List<List<Text>> = [["penalty", "priority-hours", "result"]]
-  for trial in comparison.trials {
-    rows.push(trial_row(trial, is_chosen: comparison.winner?.penalty == trial.penalty))
+pub fn text(outcome: Outcome, shows_rounds: Bool) -> Text {
+  comparison = outcome.comparison
+  var report = trials_table(comparison, shows_rounds)
+  if shows_rounds {
+    prospect = if outcome.has_more { "more rounds may help" } else { "nothing left to try" }
+    report.add("Search ended after round {outcome.last_round}: {prospect}.\n")
   }
 
-  var report = unicode.format_table(rows, [:right, :right])
   if comparison.winner is some(winner) { report.add("\n{winner_text(winner)}") }
   if comparison.is_won_by_largest() {
     report.add("The chosen penalty is the largest tried, so the range may be too short.\n")
   }
 
   report
+}
+
+fn trials_table(comparison: Comparison, shows_rounds: Bool) -> Text {
+  var rows: List<List<Text>> = [["penalty", "priority-hours", "result"]]
+  if shows_rounds { rows[0].insert(1, "round") }
+  for trial in comparison.trials {
+    var row = trial_row(trial, is_chosen: comparison.winner?.penalty == trial.penalty)
+    if shows_rounds { row.insert(1, "{trial.round}") }
+    rows.push(row)
+  }
+
+  unicode.format_table(rows, if shows_rounds { [:right, :right, :right] } else { [:right, :right] })
 }
 
 fn trial_row(trial: Trial, is_chosen: Bool) -> List<Text> {

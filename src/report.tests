@@ -5,9 +5,14 @@ import ./runs { Ending, Run }
 
 const too_short = "The chosen penalty is the largest tried, so the range may be too short."
 
+fn report_of(ended: [Run]) -> Text {
+  comparison = trials.compare(ended, tonight(), kitt_peak)
+  text(Outcome { comparison, last_round: 0, has_more: false }, shows_rounds: false)
+}
+
 fn report_on(observations: [Observation]) -> Text {
   run = Run { penalty: 1, ending: :finished(json.encode(Plan { observations }).into_bytes()) }
-  text(trials.compare([run], tonight(), kitt_peak)).trim_end()
+  report_of([run]).trim_end()
 }
 
 test "each fault is put in words" {
@@ -32,8 +37,7 @@ test "the range is called short just if no larger penalty than the winner's was 
   (smaller, larger, is_short) =
     each((killed, good, true), (good, killed, false), (good, good, false), (killed, killed, false))
   ended = [Run { penalty: 2, ending: larger }, Run { penalty: 1, ending: smaller }]
-  report = text(trials.compare(ended, tonight(), kitt_peak))
-  expect report.ends_with("\n{too_short}\n") == is_short
+  expect report_of(ended).ends_with("\n{too_short}\n") == is_short
 }
 
 test "a scheduler can't add a line or a color to the report" {

@@ -1,0 +1,173 @@
+// These tests run whole searches through the real main, with scripted schedulers.
+import exec { Script }
+import server/scenarios { CommandResult, run_command, start_command }
+import ./helpers { plan_text, prints, verdicts }
+import ./main
+
+with scenarios
+
+// Polaris passes all night, and is worth 1 an hour. M45 is too near the moon.
+const search_list = """
+  \{"start": "2027-01-18T02:00:00Z", "end": "2027-01-18T12:00:00Z", "targets": [
+    \{"name": "Polaris", "ra_deg": 37.95, "dec_deg": 89.26, "priority": 1, "airmass_limit": 3, "min_moon_deg": 30},
+    \{"name": "M45", "ra_deg": 56.75, "dec_deg": 24.12, "priority": 5, "airmass_limit": 2, "min_moon_deg": 30}
+  ]}
+  """
+
+fn with_tool(scene: fn()) {
+  run_as_written()  // A damaged range can have millions of penalties.
+  files: List<(Str, [u8])> = [("night.json", search_list.bytes)]
+  scenarios.run(main.main, autostart: false, files: files, scene)
+}
+
+fn polaris(hours: Int) -> Text {
+  plan_text("Polaris", "02:00", "{(2 + hours).zero_pad(2)}:00")
+}
+
+fn moonlit() -> Text { plan_text("M45", "02:00", "05:00") }
+
+// Each script is for some penalties, with spaces between them. Any other penalty would win.
+fn prepare_search(options: Str, scripts: [(Str, Script)]) -> Text {
+  Exec.register("planner", prints(polaris(10)))
+  for (penalties, script) in scripts {
+    for penalty in penalties.words() { Exec.register("planner", script, [penalty]) }
+  }
+
+  "--targets night.json --latitude 31.96 --longitude -111.6 {options} planner \{penalty}"
+}
+
+fn run_search(options: Str, scripts: [(Str, Script)]) -> CommandResult {
+  run_command(prepare_search(options, scripts))
+}
+
+fn started() -> Text { Exec.calls.map(call => call[1]).join(" ") }
+
+test "rounds home in on the penalty where plans start to pass" {
+  with_tool(() => {
+    result = run_search("--from 0 --to 12 --step 3 --refine 3", [
+      ("0 3 3.75", prints(moonlit())),
+      ("4.125 4.5 4.875", prints(polaris(5))),
+      ("5.25 6 7.5", prints(polaris(4))),
+      ("9 12", prints(polaris(3))),
+    ])
+    expect result.exit_code == 0 and result.stdout == polaris(5)
+    expect result.stderr == """
+      penalty  round  priority-hours  result
+            0      0               -  rejected: M45 from 2027-01-18T02:00:00Z is 2.978 deg from the moon at 05:00:00, and needs 30
+            3      0               -  rejected: M45 from 2027-01-18T02:00:00Z is 2.978 deg from the moon at 05:00:00, and needs 30
+         3.75      2               -  rejected: M45 from 2027-01-18T02:00:00Z is 2.978 deg from the moon at 05:00:00, and needs 30
+        4.125      3           5.000  chosen
+          4.5      1           5.000  passed
+        4.875      3           5.000  passed
+         5.25      2           4.000  passed
+            6      0           4.000  passed
+          7.5      1           4.000  passed
+            9      0           3.000  passed
+           12      0           3.000  passed
+      Search ended after round 3: more rounds may help.
+
+      The chosen plan, as recomputed:
+      target   start                 end                   airmass         moon deg
+      Polaris  2027-01-18T02:00:00Z  2027-01-18T07:00:00Z  1.857 to 1.875     64.64
+
+      """
+  })
+}
+
+test "a run that was killed or crashed is a neighbor, but never a leader" {
+  with_tool(() => {
+    result = run_search("--from 0 --to 4 --step 2 --refine 2 --timeout 2s --jobs 1", [
+      ("0 0.5", prints(polaris(2))),
+      ("1", prints(polaris(3))),
+      ("1.5", Script { steps: [:stdout(polaris(9))], code: 3 }),
+      ("2", Script { steps: [:stdout(polaris(9)), :sleep(8s)] }),
+      ("4", prints(polaris(1))),
+    ])
+    expect result.exit_code == 0 and result.stdout == polaris(3)
+    expect verdicts(result) == [
+      "0 0 2.000 passed",
+      "0.5 2 2.000 passed",
+      "1 1 3.000 chosen",
+      "1.5 2 - crashed: exit code 3",
+      "2 0 - killed: it ran past --timeout",
+      "4 0 1.000 passed",
+      "Search ended after round 2: more rounds may help.",
+    ]
+  })
+}
+
+test "the search ends when halfway has been tried, even in its last round" {
+  rounds = each(2, 1000, Int.max_value())
+  with_tool(() => {
+    result = run_search("--from -0.000003 --to 0 --step 0.000003 --refine {rounds}", [
+      ("-0.000003 -0.000001", prints(moonlit())),
+      ("-0.000002 0", prints(polaris(2))),
+    ])
+    expect result.exit_code == 0 and started() == "-0.000003 0 -0.000002 -0.000001"
+    expect verdicts(result)[1] == "-0.000002 1 2.000 chosen"
+    expect verdicts(result)[4..] == ["Search ended after round 2: nothing left to try."]
+  })
+}
+
+test "with no leader there's nothing to narrow in on" {
+  with_tool(() => {
+    result = run_search("--from 0 --to 6 --step 3 --refine 5", [("0 3 6", prints(moonlit()))])
+    expect result.exit_code == 1 and result.stdout == "" and started() == "0 3 6"
+    expect verdicts(result)[3] == "Search ended after round 0: nothing left to try."
+  })
+}
+
+test "with no rounds, only the range is tried, and it may be called short" {
+  option = each("", "--refine 0")
+  with_tool(() => {
+    result = run_search("--from 0 --to 6 --step 3 {option}", [
+      ("0 3", prints(moonlit())),
+      ("6", prints(polaris(4))),
+    ])
+    expect result.exit_code == 0 and result.stdout == polaris(4) and started() == "0 3 6"
+    expect verdicts(result)[2..] == ["6 4.000 chosen"]
+    expect result.stderr.ends_with("so the range may be too short.\n")
+  })
+}
+
+test "a round waits for the slowest run before it, and then shares the --jobs" {
+  (jobs, counts) = each((1, [1, 2, 2, 3, 4, 5]), (3, [3, 3, 5, 5, 5, 5]))
+  with_tool(() => {
+    process = start_command(prepare_search("--from 0 --to 4 --step 2 --refine 1 --jobs {jobs}", [
+      ("0 1 3 4", prints(polaris(1), after: 10s)),
+      ("2", prints(polaris(2), after: 20s)),
+    ]))
+    scenarios.wait(5s)
+    for count in counts {
+      expect Exec.calls.size == count
+      scenarios.wait(10s)
+    }
+
+    expect process.exit_code() == 0 and started() == "0 2 4 1 3"
+  })
+}
+
+test "a later round is held to --timeout and --max-plan-bytes" {
+  with_tool(() => {
+    result = run_search("--from 0 --to 4 --step 2 --refine 1 --timeout 2s --max-plan-bytes 200", [
+      ("0 4", prints(moonlit())),
+      ("2", prints(polaris(1))),
+      ("1", prints(polaris(9), after: 2010ms)),
+      ("3", prints(polaris(9).pad_end(201))),
+    ])
+    expect result.stdout == polaris(1)
+    expect verdicts(result)[1..=3] == [
+      "1 1 - killed: it ran past --timeout",
+      "2 0 1.000 chosen",
+      "3 1 - killed: it printed more than --max-plan-bytes",
+    ]
+  })
+}
+
+test "if a later round's run can't start, the leader isn't chosen" {
+  with_tool(() => {
+    result = run_search("--from 0 --to 4 --step 4 --refine 3", [("1", Script { runnable: false })])
+    message = "moontrials: can't start planner for penalty 1: it isn't a program\n"
+    expect result == CommandResult { exit_code: 2, stderr: message }
+  })
+}

@@ -24,12 +24,16 @@ data Options {
   to: Penalty,                          // the largest
   step: Step,                           // the gap between penalties
   refine: Round = 0,                    // how many more rounds may home in on the best penalty
+  up_to: Penalty?,                      // let those rounds go past --to, as far as this
   timeout: Timeout = 5m,                // kill a run that takes longer than this
   jobs: Positive?,                      // how many runs at once, if not one for each CPU
   max_plan_bytes: Positive = 16 << 20,  // kill a run that prints more than this
   scheduler: cli.Setting,
   arguments: cli.Rest,
-} where from <= to, "--from is above --to"
+}
+  where from <= to, "--from is above --to",
+    (up_to else to) >= to, "--up-to is below --to",
+    up_to is none or refine > 0, "--up-to needs a --refine over 0"
 
 Options is cli.Cli {
   latitude as "--latitude DEGREES",
@@ -38,6 +42,7 @@ Options is cli.Cli {
   to as "--to PENALTY",
   step as "--step PENALTY",
   refine as "--refine ROUNDS",
+  up_to as "--up-to PENALTY",
   scheduler as "SCHEDULER",
   arguments as "ARGUMENT"
 }
@@ -69,7 +74,7 @@ fn check_shareable(file: cli.File) {
 
 // What the astronomer asked for. The code builds these itself, so that the claims can check it.
 spec fn Options.search(self) -> Search {
-  Search { range: Range { first: @from, last: @to, step: @step }, rounds: @refine }
+  Search { range: Range { first: @from, last: @to, step: @step }, rounds: @refine, up_to: @up_to }
 }
 
 spec fn Options.site(self) -> Site { Site { latitude: @latitude, longitude: @longitude } }
@@ -159,7 +164,8 @@ fn run_trials(options: Options) {
     max_plan_bytes: options.max_plan_bytes,
   }
 
-  outcome = Search { range, rounds: options.refine }.run(limits, night, site, penalty => {
+  request = Search { range, rounds: options.refine, up_to: options.up_to }
+  outcome = request.run(limits, night, site, penalty => {
     scheduler.command(options.scheduler.setting(), arguments, options.targets.path(), site, penalty)
   }) catch e {
     name = options.scheduler.text()

@@ -158,6 +158,9 @@ test "a mistake in the setup is named before anything runs" with scenarios {
     ("0.25", "0", "--step"),
     ("--jobs 3", "--refine -1", "--refine"),
     ("--jobs 3", "--refine 1.5", "--refine"),
+    ("--jobs 3", "--refine 2 --up-to 0.999999", "--up-to is below --to"),
+    ("--jobs 3", "--refine 0 --up-to 5", "--up-to needs a --refine"),
+    ("--jobs 3", "--up-to 5", "--up-to needs a --refine"),
     ("10s", "0s", "--timeout"),
     ("--jobs 3", "--jobs 0", "--jobs"),
     ("--jobs 3", "--max-plan-bytes 0", "--max-plan-bytes"),

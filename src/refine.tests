@@ -13,7 +13,7 @@ fn after_trying(penalties: [Penalty], leader: Penalty?) -> Comparison {
 }
 
 fn narrowed(tried: [Penalty], leader: Penalty?) -> Text {
-  next_penalties(after_trying(tried, leader)).map(penalty_text).join(" ")
+  next_penalties(after_trying(tried, leader), 1, none).map(penalty_text).join(" ")
 }
 
 test "a round tries halfway from the leader to its nearest neighbors" {
@@ -40,4 +40,36 @@ test "halfway doesn't overflow" {
   expect halfway(least, most) == -0.000001
   expect halfway(most - 2, most) == most - 1
   expect halfway(least, least + 2) == least + 1
+}
+
+test "a round widens too, unless a larger penalty than the leader's has been tried" {
+  expect next_penalties(after_trying([0, 4], none), 4, 99) == [8]
+  expect next_penalties(after_trying([0, 4], 4), 4, 99) == [2, 8]
+  expect next_penalties(after_trying([0, 4], 0), 4, 99) == [2]
+}
+
+// Returns what each round tries, if no plan ever passes.
+fn widenings(start: Penalty, step: Step, up_to: Penalty) -> List<Penalty> {
+  var so_far = after_trying([start], none), tried = List<Penalty>()
+  while next_penalties(so_far, step, up_to) is [penalty] {
+    tried.push(penalty)
+    so_far.trials.push(Trial { ..so_far.trials[0], penalty, round: tried.size })
+  }
+
+  tried
+}
+
+test "each widening goes twice as far as the last, and stops at the limit" {
+  expect widenings(4, 2, 40) == [6, 10, 18, 34, 40]
+  expect widenings(4, 2, 34) == [6, 10, 18, 34]
+  expect widenings(-9, 2, 0) == [-7, -3, 0]
+  expect widenings(4, 2, 5) == [5]
+  expect widenings(4, 2, 4) == []
+}
+
+test "widening doesn't overflow" {
+  least = Penalty.units(Int.min_value())
+  most = Penalty.units(Int.max_value())
+  expect widenings(least, most, most) == [-0.000001, most]
+  expect widenings(least, 0.000001, most).size == 64
 }

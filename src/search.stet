@@ -6,8 +6,8 @@ import ./refine
 import ./runs { Limits, Run }
 import ./trials { Comparison, Round }
 
-// The range is round 0, and up to `rounds` more follow it.
-pub data Search { range: Range, rounds: Round }
+// The range is round 0, and up to `rounds` more follow it. Without `up_to`, they never widen it.
+pub data Search { range: Range, rounds: Round, up_to: Penalty? }
 
 // `has_more` is whether another round would have had something to try.
 pub data Outcome { comparison: Comparison, last_round: Round, has_more: Bool }
@@ -28,7 +28,7 @@ pub fn Search.run(
   range_runs = runs.run_all(:range(@range), limits, command_for)
   var comparison = trials.compare(range_runs, night, site), round: Round = 0
   loop {
-    next = refine.next_penalties(comparison)
+    next = refine.next_penalties(comparison, @range.step, @up_to)
     if next.is_empty() or round == @rounds {
       return Outcome { comparison, last_round: round, has_more: not next.is_empty() }
     }

@@ -117,6 +117,45 @@ test "with no leader there's nothing to narrow in on" {
   })
 }
 
+test "with no leader the search widens, as far as --up-to" {
+  with_tool(() => {
+    result = run_search("--from 0 --to 5 --step 2 --refine 4 --up-to 15", [
+      ("0 2 4 6 10", prints(moonlit())),
+      ("12.5 15", prints(polaris(4))),
+    ])
+    expect result.exit_code == 0 and started() == "0 2 4 6 10 15 12.5"
+    expect verdicts(result)[5..] == [
+      "12.5 4 4.000 chosen",
+      "15 3 4.000 passed",
+      "Search ended after round 4: more rounds may help.",
+    ]
+    expect not result.stderr.contains("too short")
+  })
+}
+
+test "while the largest penalty leads, a round both narrows and widens" {
+  with_tool(() => {
+    result = run_search("--from 0 --to 2 --step 2 --refine 2 --up-to 100", [
+      ("0 1", prints(polaris(1))),
+      ("2 3", prints(polaris(2))),
+      ("4", prints(polaris(3))),
+      ("8", prints(polaris(4))),
+    ])
+    expect result.exit_code == 0 and result.stdout == polaris(4) and started() == "0 2 1 4 3 8"
+    expect result.stderr.ends_with("so the range may be too short.\n")
+  })
+}
+
+test "--up-to may equal --to, and is then only tried if the steps missed it" {
+  (to, tried, round) = each((4, "0 2 4", 0), (5, "0 2 4 5", 1))
+  with_tool(() => {
+    options = "--from 0 --to {to} --step 2 --refine 9 --up-to {to}"
+    result = run_search(options, [(tried, prints(moonlit()))])
+    expect result.exit_code == 1 and started() == tried
+    expect verdicts(result).has("Search ended after round {round}: nothing left to try.")
+  })
+}
+
 test "with no rounds, only the range is tried, and it may be called short" {
   option = each("", "--refine 0")
   with_tool(() => {

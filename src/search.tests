@@ -1,8 +1,10 @@
 // These tests run whole searches through the real main, with scripted schedulers.
 import exec { Script }
+import random
 import server/scenarios { CommandResult, run_command, start_command }
 import ./helpers { plan_text, prints, verdicts }
 import ./main
+import ./penalties { Penalty, penalty_text }
 
 with scenarios
 
@@ -26,6 +28,10 @@ fn polaris(hours: Int) -> Text {
 
 fn moonlit() -> Text { plan_text("M45", "02:00", "05:00") }
 
+fn command_line(options: Str) -> Text {
+  "--targets night.json --latitude 31.96 --longitude -111.6 {options} planner \{penalty}"
+}
+
 // Each script is for some penalties, with spaces between them. Any other penalty would win.
 fn prepare_search(options: Str, scripts: [(Str, Script)]) -> Text {
   Exec.register("planner", prints(polaris(10)))
@@ -33,7 +39,7 @@ fn prepare_search(options: Str, scripts: [(Str, Script)]) -> Text {
     for penalty in penalties.words() { Exec.register("planner", script, [penalty]) }
   }
 
-  "--targets night.json --latitude 31.96 --longitude -111.6 {options} planner \{penalty}"
+  command_line(options)
 }
 
 fn run_search(options: Str, scripts: [(Str, Script)]) -> CommandResult {
@@ -208,5 +214,177 @@ test "if a later round's run can't start, the leader isn't chosen" {
     result = run_search("--from 0 --to 4 --step 4 --refine 3", [("1", Script { runnable: false })])
     message = "moontrials: can't start planner for penalty 1: it isn't a program\n"
     expect result == CommandResult { exit_code: 2, stderr: message }
+  })
+}
+
+// What a run may do, and the priority-hours that it's worth.
+table Fate | hours: Int? {
+  poor     | 1
+  fair     | 2
+  good     | 3
+  rejected | none
+  crashed  | none
+  killed   | none
+}
+
+fn Fate.script(self, delay: Duration) -> Script {
+  match self {
+    :poor | :fair | :good => prints(polaris(@hours else panic("it passes")), after: delay)
+    :rejected => prints(moonlit(), after: delay)
+    :crashed => Script { steps: [:sleep(delay), :stdout(polaris(9))], code: 1 }
+    :killed => Script { steps: [:stdout(polaris(9)), :sleep(1h)] }
+  }
+}
+
+// A search of a few millionths on each side of 0, so that halfway is often rounded.
+type Gap = Int where 0 <= it <= 12
+type Few = Int where 1 <= it <= 6
+data World { below: Gap, span: Gap, step: Few, rounds: Few, beyond: Gap?, fates: [Fate; 13] }
+
+fn World.from(self) -> Int { -@below }
+fn World.to(self) -> Int { @from() + @span }
+fn World.up_to(self) -> Int? { @beyond.map(gap => @to() + 2 * gap) }
+fn World.fate(self, penalty: Int) -> Fate { @fates[penalty.floor_mod(13)] }
+fn millionths(count: Int) -> Text { penalty_text(Penalty.units(count)) }
+
+data Modeled { round_of: Map<Int, Int>, leader: Int?, last_line: Text }
+
+// The search in the ticket's words, a millionth at a time.
+fn World.model(self, rounds: Int) -> Modeled {
+  var round_of = Map<Int, Int>(), round = 0, reach: Int = @step, has_hit_limit = false
+  for penalty in @from()..=@to() by @step { round_of[penalty] = 0 }
+  loop {
+    tried = round_of.keys().sorted()
+    largest = tried[tried.size - 1]
+    var leader: Int? = none, most = 0, next = List<Int>()
+    for penalty in tried {
+      if @fate(penalty).hours is some(hours) and hours > most {
+        leader = penalty
+        most = hours
+      }
+    }
+
+    if leader is some(best) {
+      for at in 1..tried.size {
+        if best == tried[at - 1] or best == tried[at] {
+          next.push((tried[at - 1] + tried[at]).floor_div(2))
+        }
+      }
+    }
+
+    if @up_to() is some(limit) and not has_hit_limit and (leader is none or leader == largest) {
+      has_hit_limit = largest + reach > limit
+      next.push(if has_hit_limit { limit } else { largest + reach })
+      reach *= 2
+    }
+
+    next.retain(penalty => not round_of.has(penalty))
+    if next.is_empty() or round == rounds {
+      prospect = if next.is_empty() { "nothing left to try" } else { "more rounds may help" }
+      return Modeled {
+        round_of,
+        leader,
+        last_line: "Search ended after round {round}: {prospect}.",
+      }
+    }
+
+    round += 1
+    for penalty in next { round_of[penalty] = round }
+  }
+}
+
+// Each run takes a time that's drawn from the seed.
+fn World.register(self, seed: u64) {
+  var rng = random.new(seed)
+  for penalty in @from()..=(@up_to() else @to()) {
+    script = @fate(penalty).script(Duration.from_seconds(rng.below(9)))
+    Exec.register("planner", script, [millionths(penalty)])
+  }
+}
+
+fn World.command(self, rounds: Int, jobs: Int) -> Text {
+  var options = "--from {millionths(@from())} --to {millionths(@to())} --step {millionths(@step)}"
+  if @up_to() is some(limit) { options.add(" --up-to {millionths(limit)}") }
+  command_line("{options} --refine {rounds} --jobs {jobs} --timeout 10s")
+}
+
+test "a search agrees with the model, whichever run ends first" (
+  world: World,
+  jobs: Few,
+  seed: u64,
+) {
+  set_time_limit(120s)
+  with_tool(() => {
+    world.register(seed)
+    result = run_command(world.command(world.rounds, jobs))
+    expected = world.model(world.rounds)
+    tried = expected.round_of.keys().sorted()
+    expect Exec.calls.map(call => call[1]).sorted() == tried.map(millionths).sorted()
+
+    rows = verdicts(result)
+    for at, penalty in tried {
+      expect rows[at].starts_with("{millionths(penalty)} {expected.round_of[penalty]} ")
+      expect rows[at].ends_with(" chosen") == (expected.leader == penalty)
+    }
+
+    expect rows[tried.size] == expected.last_line
+    expect result.stderr.ends_with("too short.\n") == (expected.leader == tried.last())
+    match expected.leader {
+      none => expect result.exit_code == 1 and result.stdout == ""
+      some(best) =>
+        expect result.exit_code == 0 and result.stdout == polaris(world.fate(best).hours else 0)
+    }
+  })
+}
+
+test "one more round never gives a worse plan" (world: World, seed: u64) {
+  set_time_limit(120s)
+  with_tool(() => {
+    world.register(seed)
+    worst_first = ["", polaris(1), polaris(2), polaris(3)]
+    fewer = run_command(world.command(world.rounds, jobs: 3))
+    more = run_command(world.command(world.rounds + 1, jobs: 2))
+    expect worst_first.find(more.stdout) is some(rank) and worst_first[..=rank].has(fewer.stdout)
+  })
+}
+
+// A fault may crash any run and so turn the search, but the report says which plans were made.
+test "whatever fails, no penalty runs twice, and the best plan of any round is printed" {
+  with_tool(() => {
+    world = World {
+      below: 0,
+      span: 4,
+      step: 4,
+      rounds: 3,
+      beyond: 6,
+      fates: [
+        :rejected,
+        :poor,
+        :killed,
+        :fair,
+        :poor,
+        :good,
+        :crashed,
+        :fair,
+        :fair,
+        :poor,
+        :poor,
+        :good,
+        :killed,
+      ],
+    }
+
+    world.register(1)
+    result = simulate(() => run_command(world.command(world.rounds, jobs: 2)))
+    expect Set.of(Exec.calls.map(call => call[1])).size == Exec.calls.size
+    if result.exit_code is 1 | 2 { expect result.stdout == "" }
+    if result.exit_code != 0 { return }
+
+    passing = verdicts(result).filter(row => row.ends_with(" passed") or row.ends_with(" chosen"))
+    most =
+      [1, 2, 3, 9].filter(hours => passing.any(row => row.contains(" {hours}.000 "))).max() else 0
+    expect 1 <= most <= 3 and result.stdout == polaris(most)
+    expect passing.first_where(row => row.contains(" {most}.000 ")) is some(row)
+      and row.ends_with(" chosen")
   })
 }

@@ -1,5 +1,5 @@
 #!/usr/bin/env python3
-"""Runs the README's example, and compares the tool's astronomy with the example scheduler's, which
+"""Runs the README's examples, and compares the tool's astronomy with the example scheduler's, which
 uses other formulas, at sites all over the world."""
 import json
 import os
@@ -13,20 +13,27 @@ EXAMPLE = Path(__file__).resolve().parent.parent / "example"
 look = runpy.run_path(str(EXAMPLE / "scheduler.py"))["look"]
 
 
-def trials(targets, latitude, longitude, last, *command):
+def trials(targets, latitude, longitude, last, *rest):
     options = {"targets": targets, "latitude": latitude, "longitude": longitude,
                "from": 0, "to": last, "step": 3}
     words = [f"--{name}={value}" for name, value in options.items()]
-    run = subprocess.run([os.environ["PROGRAM"], *words, *command], capture_output=True, text=True)
+    run = subprocess.run([os.environ["PROGRAM"], *words, *rest], capture_output=True, text=True)
     assert run.returncode == 0, run.stderr
     return [line.split() for line in run.stderr.splitlines()]
 
 
-rows = trials(EXAMPLE / "night.json", 31.96, -111.6, 12, EXAMPLE / "scheduler.py",
-              "{targets}", "{latitude}", "{longitude}", "{penalty}")
+scheduler = [EXAMPLE / "scheduler.py", "{targets}", "{latitude}", "{longitude}", "{penalty}"]
+rows = trials(EXAMPLE / "night.json", 31.96, -111.6, 12, *scheduler)
 assert [row[:3] for row in rows[1:6]] == [
     ["0", "-", "rejected:"], ["3", "-", "rejected:"], ["6", "25.000", "chosen"],
     ["9", "22.000", "passed"], ["12", "19.000", "passed"]], rows
+
+rows = trials(EXAMPLE / "night.json", 31.96, -111.6, 3, "--refine=4", "--up-to=24", *scheduler)
+assert [" ".join(row[:4]) for row in rows[:10]] == [
+    "penalty round priority-hours result", "0 0 - rejected:", "3 0 - rejected:",
+    "4.5 2 - rejected:", "5.25 3 - rejected:", "5.625 4 25.000 chosen", "6 1 25.000 passed",
+    "7.5 4 25.000 passed", "9 3 22.000 passed", "12 2 19.000 passed"], rows
+assert " ".join(rows[10]) == "Search ended after round 4: more rounds may help.", rows
 
 rng = random.Random(1)
 minute = timedelta(minutes=1)

@@ -26,6 +26,19 @@ assert run.stdout == Path("best").read_text()
 assert run.stderr.count(" passed\n") == 299
 assert run.stderr.splitlines()[200].split() == ["200", "11.000", "chosen"]
 
+# The longest search widens across all the penalties that there are, and then narrows to a millionth.
+# It ends by itself, with the smallest penalty that makes the best plan.
+most = "9223372036854.775807"
+search = [f"--from=-{most}", f"--to=-{most}", "--step=0.000001", f"--up-to={most}", "--refine=1000"]
+edge = "p={penalty}; if [ ${p%.*} -ge 9000000000000 ]; then cat best; else exit 1; fi"
+run = subprocess.run([os.environ["PROGRAM"], "--targets", "night.json", *options, *search, "sh", "-c",
+                      edge], capture_output=True, text=True)
+assert run.returncode == 0, run.stderr
+assert run.stdout == Path("best").read_text()
+rows = [line.split() for line in run.stderr.split("\n\n")[0].splitlines()]
+assert [row[0] for row in rows if row[-1] == "chosen"] == ["9000000000000"], rows
+assert rows[-2][:2] == [most, "64"] and rows[-1][-4:] == "nothing left to try.".split(), rows
+
 # A plan that books every target for the whole night doesn't keep a good one waiting. Following the
 # moon through each of those bookings would take minutes, and no timeout covers the recheck.
 Path("other").write_text(json.dumps({"observations": [

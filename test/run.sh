@@ -38,6 +38,8 @@ case $1 in
   16) sleep 60 & echo $! > pid.16; wait ;;
   17) until [ -s pid.16 ]; do sleep 0.1; done; plan 17 08:00; chmod -x planner ;;
   19) yes progress | head -c 20000000 >&2; plan 19 08:00 ;;
+  20 | 22) plan "$1" 08:00 ;;
+  21) plan 21 12:00; sleep 60 & echo $! > pid.21; wait ;;
 esac
 END
 chmod +x planner
@@ -101,6 +103,14 @@ grep -qF "(it said: good in $(pwd -P) with [])" report || fail "expected the too
 # A run can't dodge the timeout by flooding its errors, closing its streams or pausing.
 if (trials --from 13 --to 15 --timeout 1s); then fail "expected no plan"; fi
 [ "$(grep -c 'ran past' report)" = 3 ] || fail "expected three runs to time out"
+
+# A later round's run is killed like any other, and the search goes on from it.
+(trials --from 20 --to 22 --step 2 --refine 2 --timeout 3s) || fail "expected a plan from round 0"
+./planner 20 | cmp - chosen || fail "expected the plan for penalty 20, byte for byte"
+for row in '21  *1 .* ran past' '20.5  *2 .* not a plan'; do
+  grep -q "^ *$row" report || fail "expected the row $row"
+done
+is_gone pid.21 || fail "a process outlived a later round's run"
 
 # The run for 17 keeps the next from starting. Its good plan isn't chosen, and 16 is killed.
 code=0

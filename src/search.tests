@@ -304,7 +304,7 @@ fn World.register(self, seed: u64) {
 
 fn World.command(self, rounds: Int, jobs: Int) -> Text {
   var options = "--from {millionths(@from())} --to {millionths(@to())} --step {millionths(@step)}"
-  if @up_to() is some(limit) { options.add(" --up-to {millionths(limit)}") }
+  if rounds > 0 and @up_to() is some(limit) { options.add(" --up-to {millionths(limit)}") }
   command_line("{options} --refine {rounds} --jobs {jobs} --timeout 10s")
 }
 
@@ -337,14 +337,17 @@ test "a search agrees with the model, whichever run ends first" (
   })
 }
 
-test "one more round never gives a worse plan" (world: World, seed: u64) {
+test "more rounds never give a worse plan" (world: World, seed: u64) {
   set_time_limit(120s)
   with_tool(() => {
     world.register(seed)
     worst_first = ["", polaris(1), polaris(2), polaris(3)]
-    fewer = run_command(world.command(world.rounds, jobs: 3))
-    more = run_command(world.command(world.rounds + 1, jobs: 2))
-    expect worst_first.find(more.stdout) is some(rank) and worst_first[..=rank].has(fewer.stdout)
+    ranks = List.filled_by(5, rounds => {
+      result = run_command(world.command(rounds, jobs: 1 + rounds))
+      worst_first.find(result.stdout) else panic("no run prints another plan")
+    })
+
+    expect ranks.is_sorted()
   })
 }
 

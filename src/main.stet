@@ -123,7 +123,7 @@ fn run_trials(options: Options) {
   claim before read_night(file) { identical(file, options.targets) }
 
   // The limits are those on the command line.
-  claim before runs.run_all(_, given, _) {
+  claim before Search.run(_, given, _, _, _) {
     given.timeout == options.timeout
       and given.max_plan_bytes == options.max_plan_bytes
       and match options.jobs {

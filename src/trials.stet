@@ -80,13 +80,24 @@ pub spec fn is_choice(choice: Winner?, all_runs: [Run], night: Night, site: Site
   }
 }
 
+// Whether there's one trial for each run, and no two have the same penalty.
+pub spec fn is_one_per_run(trials: [Trial], all_runs: [Run]) -> Bool {
+  all_runs.all_distinct(run => run.penalty)
+    and trials.all_distinct(trial => trial.penalty)
+    and (every run in all_runs { trials.any(trial => trial.penalty == run.penalty) })
+    and every trial in trials { all_runs.any(run => run.penalty == trial.penalty) }
+}
+
 // Compares the runs of one round.
 pub fn compare(all_runs: [Run], night: Night, site: Site, round: Round = 0) -> Comparison {
   claim is_choice(result.winner, all_runs, night, site)
+  claim if all_runs.all_distinct(run => run.penalty) { is_one_per_run(result.trials, all_runs) }
+  claim every trial in result.trials { trial.round == round }
 
   var trials = List<Trial>(), winner: Winner? = none
   for at, run in all_runs {
     invariant is_choice(winner, all_runs[..at], night, site)
+    invariant trials.size == at and every i in 0..at { trials[i].penalty == all_runs[i].penalty }
 
     verdict = judge(run, night, site)
     if verdict is :passed(passed) and takes_lead(passed.score, run.penalty, winner) {
@@ -101,6 +112,9 @@ pub fn compare(all_runs: [Run], night: Night, site: Site, round: Round = 0) -> C
 
 // Takes in another round, without rechecking any plan again.
 pub fn Comparison.add(edit self, take later: Comparison) {
+  claim is_permutation(@trials, old @trials + old later.trials)
+  claim identical(@winner, better(old @winner, old later.winner))
+
   Comparison { trials, winner } = take later
   @trials.append(trials)
   @trials.sort_by(trial => trial.penalty)
@@ -109,13 +123,60 @@ pub fn Comparison.add(edit self, take later: Comparison) {
   }
 }
 
+pub spec fn better(one: Winner?, other: Winner?) -> Winner? {
+  if other is some(rival) and takes_lead(rival.passed.score, rival.penalty, one) {
+    other
+  } else {
+    one
+  }
+}
+
+// The better of two rounds' winners is the best of all their runs.
+pub proof fn better_is_best(
+  one: Winner?,
+  other: Winner?,
+  earlier: [Run],
+  later: [Run],
+  night: Night,
+  site: Site,
+) {
+  require is_choice(one, earlier, night, site) and is_choice(other, later, night, site)
+  claim is_choice(better(one, other), earlier + later, night, site)
+}
+
+// A round of new penalties leaves one trial for each run.
+pub proof fn stays_one_per_run(
+  before: [Trial],
+  added: [Trial],
+  after: [Trial],
+  earlier: [Run],
+  later: [Run],
+) {
+  require is_one_per_run(before, earlier) and is_one_per_run(added, later)
+  require every run in later {
+    every trial in before { trial.penalty != run.penalty }
+  }
+
+  require is_permutation(after, before + added)
+  claim is_one_per_run(after, earlier + later)
+
+  permutation_distinct(after, before + added, trial => trial.penalty)
+}
+
 fn takes_lead(score: Score, penalty: Penalty, winner: Winner?) -> Bool {
   leader = winner else return true
   score > leader.passed.score or (score == leader.passed.score and penalty < leader.penalty)
 }
 
-// The same runs give the same plan, in whatever order they ended.
-pub proof fn reruns_agree(first: [Run], second: [Run], night: Night, site: Site) {
+// The same runs give the same plan, in whatever order and whichever rounds they ended.
+pub proof fn reruns_agree(
+  first: [Run],
+  second: [Run],
+  one: Winner?,
+  other: Winner?,
+  night: Night,
+  site: Site,
+) {
   require is_permutation(first, second)
   require every a in first {
     every b in first {
@@ -123,8 +184,21 @@ pub proof fn reruns_agree(first: [Run], second: [Run], night: Night, site: Site)
     }
   }
 
-  claim compare(first, night, site).winner?.passed.output
-    == compare(second, night, site).winner?.passed.output
+  require is_choice(one, first, night, site) and is_choice(other, second, night, site)
+  claim one?.penalty == other?.penalty and one?.passed.output == other?.passed.output
+}
+
+// Further runs never lose a plan, or give one that's worth less.
+pub proof fn more_runs_are_no_worse(
+  first: [Run],
+  further: [Run],
+  early: Winner,
+  late: Winner?,
+  night: Night,
+  site: Site,
+) {
+  require is_best(early, first, night, site) and is_choice(late, first + further, night, site)
+  claim late is some(winner) and winner.passed.score >= early.passed.score
 }
 
 // No plan gets credit for time that the night doesn't have, whatever its scheduler prints.

@@ -34,6 +34,20 @@ spec fn was_run_in(round: Round, penalty: Penalty) -> Bool {
     and ended.any(run => run.penalty == penalty)
 }
 
+spec fn Search.allows(self, penalty: Penalty) -> Bool {
+  @range.first <= penalty
+    and (penalty <= @range.last or (@up_to is some(limit) and penalty <= limit))
+}
+
+proof fn only_allowed_are_due(search: Search, so_far: Comparison, ended: [Run]) {
+  require is_one_per_run(so_far.trials, ended)
+  require every run in ended { search.allows(run.penalty) }
+  require if so_far.winner is some(leader) { search.allows(leader.penalty) }
+  claim every penalty: Penalty {
+    if is_due(penalty, so_far, search.range.step, search.up_to) { search.allows(penalty) }
+  }
+}
+
 pub fn Search.run(
   self,
   limits: Limits,
@@ -56,6 +70,13 @@ pub fn Search.run(
     }
   }
 
+  // Whatever the runs do, no scheduler is given a penalty beyond those that were allowed.
+  claim before runs.run_all(batch, _, _) {
+    every penalty: Penalty {
+      if batch.has(penalty) { @allows(penalty) }
+    }
+  }
+
   claim before runs.run_all(_, given, _) { given == limits }
 
   // It ends after the last round that's allowed, or sooner just if nothing is due.
@@ -75,12 +96,14 @@ pub fn Search.run(
   // Rechecking waits until a round is over, so that it can't hold up a run past its timeout.
   range_runs = runs.run_all(:range(@range), limits, command_for)
   prove ended_runs() == range_runs
+  proof runs.are_in_batch(range_runs, :range(@range))
   var comparison = trials.compare(range_runs, night, site), round: Round = 0
   loop {
     invariant runs.run_all.calls.size == round + 1 and round <= @rounds
     invariant is_choice(comparison.winner, ended_runs(), night, site)
     invariant is_one_per_run(comparison.trials, ended_runs())
     invariant is_in_its_round(comparison.trials)
+    invariant every run in ended_runs() { @allows(run.penalty) }
 
     next = refine.next_penalties(comparison, @range.step, @up_to)
     prove if next.first() is some(penalty) { is_due(penalty, comparison, @range.step, @up_to) }
@@ -88,6 +111,8 @@ pub fn Search.run(
     if next.is_empty() or round == @rounds {
       return Outcome { comparison, last_round: round, has_more: not next.is_empty() }
     }
+
+    proof only_allowed_are_due(self, comparison, ended_runs())
 
     round += 1
     spec earlier = ended_runs()

@@ -46,10 +46,6 @@ pub spec fn is_one_per_penalty(runs: [Run], batch: Batch) -> Bool {
 pub proof fn are_in_batch(runs: [Run], batch: Batch) {
   require is_one_per_penalty(runs, batch)
   claim every run in runs { batch.has(run.penalty) }
-
-  prove every run in runs { batch.has(run.penalty) } by {
-    count_range(runs, other => other.penalty == run.penalty)
-  }
 }
 
 // Returns a run for each penalty, in the order that they ended.

@@ -159,8 +159,6 @@ pub proof fn stays_one_per_run(
 
   require is_permutation(after, before + added)
   claim is_one_per_run(after, earlier + later)
-
-  permutation_distinct(after, before + added, trial => trial.penalty)
 }
 
 fn takes_lead(score: Score, penalty: Penalty, winner: Winner?) -> Bool {

@@ -43,11 +43,6 @@ pub spec fn is_one_per_penalty(runs: [Run], batch: Batch) -> Bool {
   }
 }
 
-pub proof fn are_in_batch(runs: [Run], batch: Batch) {
-  require is_one_per_penalty(runs, batch)
-  claim every run in runs { batch.has(run.penalty) }
-}
-
 // Returns a run for each penalty, in the order that they ended.
 pub fn run_all(batch: Batch, limits: Limits, command_for: fn(Penalty) -> Command) -> List<Run> {
   claim if succeeds { is_one_per_penalty(result, batch) }

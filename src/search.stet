@@ -1,7 +1,9 @@
 // Runs the range of penalties, and then the rounds that home in on the best of them.
+part search_lemmas
+
 import ./earth { Site }
 import ./night { Night }
-import ./penalties { Penalty, Range }
+import ./penalties { Batch, Penalty, Range }
 import ./refine { is_due }
 import ./runs { Limits, Run }
 import ./trials { Comparison, Round, Trial, is_choice, is_one_per_run }
@@ -37,15 +39,6 @@ spec fn was_run_in(round: Round, penalty: Penalty) -> Bool {
 spec fn Search.allows(self, penalty: Penalty) -> Bool {
   @range.first <= penalty
     and (penalty <= @range.last or (@up_to is some(limit) and penalty <= limit))
-}
-
-proof fn only_allowed_are_due(search: Search, so_far: Comparison, ended: [Run]) {
-  require is_one_per_run(so_far.trials, ended)
-  require every run in ended { search.allows(run.penalty) }
-  require if so_far.winner is some(leader) { search.allows(leader.penalty) }
-  claim every penalty: Penalty {
-    if is_due(penalty, so_far, search.range.step, search.up_to) { search.allows(penalty) }
-  }
 }
 
 pub fn Search.run(
@@ -96,7 +89,7 @@ pub fn Search.run(
   // Rechecking waits until a round is over, so that it can't hold up a run past its timeout.
   range_runs = runs.run_all(:range(@range), limits, command_for)
   prove ended_runs() == range_runs
-  proof runs.are_in_batch(range_runs, :range(@range))
+  proof are_in_batch(range_runs, :range(@range))
   var comparison = trials.compare(range_runs, night, site), round: Round = 0
   loop {
     invariant runs.run_all.calls.size == round + 1 and round <= @rounds
@@ -119,7 +112,7 @@ pub fn Search.run(
     spec due = next
     round_runs = runs.run_all(:listed(next), limits, command_for)
     prove ended_runs() == earlier + round_runs
-    proof runs.are_in_batch(round_runs, :listed(due))
+    proof are_in_batch(round_runs, :listed(due))
 
     latest = trials.compare(round_runs, night, site, round)
     spec before = comparison
@@ -132,9 +125,6 @@ pub fn Search.run(
       before.trials + added.trials,
       trial => was_run_in(trial.round, trial.penalty),
     )
-    proof trials.stays_one_per_run(
-      before.trials, added.trials, comparison.trials, earlier, round_runs,
-    )
-    proof trials.better_is_best(before.winner, added.winner, earlier, round_runs, night, site)
+    proof rounds_add_up(before, added, comparison, earlier, round_runs, night, site)
   }
 }

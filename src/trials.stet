@@ -131,36 +131,6 @@ pub spec fn better(one: Winner?, other: Winner?) -> Winner? {
   }
 }
 
-// The better of two rounds' winners is the best of all their runs.
-pub proof fn better_is_best(
-  one: Winner?,
-  other: Winner?,
-  earlier: [Run],
-  later: [Run],
-  night: Night,
-  site: Site,
-) {
-  require is_choice(one, earlier, night, site) and is_choice(other, later, night, site)
-  claim is_choice(better(one, other), earlier + later, night, site)
-}
-
-// A round of new penalties leaves one trial for each run.
-pub proof fn stays_one_per_run(
-  before: [Trial],
-  added: [Trial],
-  after: [Trial],
-  earlier: [Run],
-  later: [Run],
-) {
-  require is_one_per_run(before, earlier) and is_one_per_run(added, later)
-  require every run in later {
-    every trial in before { trial.penalty != run.penalty }
-  }
-
-  require is_permutation(after, before + added)
-  claim is_one_per_run(after, earlier + later)
-}
-
 fn takes_lead(score: Score, penalty: Penalty, winner: Winner?) -> Bool {
   leader = winner else return true
   score > leader.passed.score or (score == leader.passed.score and penalty < leader.penalty)

@@ -3,7 +3,7 @@
 Finds how much a night planner should penalize targets near the moon. It runs your scheduler once
 for each penalty, kills the runs that take too long, and rechecks each plan's airmass and moon
 separation by its own astronomy. Of the plans that pass, it prints the one with the most
-priority-weighted time.
+priority-weighted time. It can also run more rounds, to home in on the best penalty.
 
     stet build -o tmp/moontrials
     tmp/moontrials --targets example/night.json --latitude 31.96 --longitude -111.6 \
@@ -31,6 +31,48 @@ print 16 MiB (`--max-plan-bytes`).
 
 It exits with 0 if it chose a plan, 1 if none passed, 2 for a bad option or target list or a
 scheduler that can't be started, and 3 if the plan or the report couldn't be written.
+
+## Homing in on the best penalty
+The range is round 0, and `--refine ROUNDS` allows that many more. With `--up-to PENALTY`, they can
+go past `--to`. Here the range is too short to have any plan that passes:
+
+    tmp/moontrials --targets example/night.json --latitude 31.96 --longitude -111.6 \
+      --from 0 --to 3 --step 3 --refine 4 --up-to 24 --timeout 30s \
+      example/scheduler.py {targets} {latitude} {longitude} {penalty} > tmp/plan.json
+
+The search widens to 6 and 12, and narrows in on where plans start to pass:
+
+    penalty  round  priority-hours  result
+          0      0               -  rejected: M45 from 2027-01-18T02:00:00Z is 3.700 deg from the moon at 03:00:00, and needs 30
+          3      0               -  rejected: M1 from 2027-01-18T02:00:00Z is 28.477 deg from the moon at 03:00:00, and needs 35
+        4.5      2               -  rejected: M1 from 2027-01-18T04:00:00Z is 27.731 deg from the moon at 05:00:00, and needs 35
+       5.25      3               -  rejected: M1 from 2027-01-18T06:00:00Z is 26.887 deg from the moon at 07:00:00, and needs 35
+      5.625      4          25.000  chosen
+          6      1          25.000  passed
+        7.5      4          25.000  passed
+          9      3          22.000  passed
+         12      2          19.000  passed
+    Search ended after round 4: more rounds may help.
+
+    The chosen plan, as recomputed:
+    ...
+
+A round starts once all earlier runs have ended and been rechecked. Its leader is the run that would
+be chosen so far.
+- **It narrows** by trying halfway from the leader to the nearest tried penalty on each side, rounded
+  down to six places, unless that has been tried.
+- **It widens** too, given `--up-to`, if there's no leader or the leader has the largest penalty
+  tried. It goes one `--step` past the largest at first, and then twice as far each time, but no
+  further than `--up-to`.
+
+The search ends sooner if a round has nothing to try, and the plan is chosen from all rounds.
+
+**The search can miss a better plan far from the leader,** since it only looks beside the leader and
+past the end of the range. "Nothing left to try" doesn't mean that no penalty does better. A smaller
+`--step` looks more widely.
+
+With or without `--refine`, if the chosen penalty is the largest tried, the report ends by saying
+that the range may be too short.
 
 ## The target list
 Positions are J2000, in degrees. A larger priority counts for more. Every field here is required,
@@ -62,9 +104,14 @@ tolerance is given, so have your scheduler keep a small margin.
 
 ## What's proved, and what's tested
 Proved:
-- **The penalties.** The plan is chosen from exactly one run for each penalty from `--from` to
-  `--to`, by `--step`, and from no other run. Each run's command is made from its own penalty and
-  your arguments, target list and site.
+- **The penalties.** Round 0 has one run for each penalty from `--from` to `--to`, by `--step`. Each
+  later round has one for each penalty that narrowing and widening call for, given all the earlier
+  runs, and no other. No penalty is run twice, or is below `--from` or past both `--to` and
+  `--up-to`. Each run's command is made from its own penalty and your arguments, target list and site.
+- **The rounds.** The search ends after `--refine` more rounds, or sooner just if the next has nothing
+  to try. The plan is chosen from the runs of all rounds and from no other, and all that's proved
+  below holds across the rounds together. Adding runs never loses the plan or gives one that's worth
+  less.
 - **The limits.** There are never more than `--jobs` runs going, or one for each CPU without it.
   Each run is given `--timeout` as its time limit, and no plan over `--max-plan-bytes` is printed.
   Short of its time limit, the tool only stops a run that printed more than that, or all of them if
@@ -78,7 +125,7 @@ Proved:
 - **The choice.** No accepted plan has more priority-weighted time than the printed one, or as much
   with a smaller penalty. The same runs give the same plan, in whatever order they ended. No plan is
   worth more than the whole night at the list's top priority.
-- **The outcome.** If the runs are over and any plan is accepted, the tool writes one. Given valid
+- **The outcome.** If the search is over and any plan is accepted, the tool writes one. Given valid
   options, it exits with 0 only if that plan and a report were written, and with 1 only if no
   penalty's run made a plan that passes.
 
@@ -100,6 +147,9 @@ Only tested:
 - That between two looks the moon comes under 0.008 degrees closer than was seen.
 - That a run really is killed, with all that it started, at its time limit, when it prints too much
   or when the tool is stopped. These are tried on real processes, and the first two in simulation.
+- That rerunning the whole tool with more rounds never gives a worse plan, and that other `--jobs`
+  and orders of ending give the same search. These follow from the rules above if each penalty's run
+  comes out the same, but no claim compares two whole searches.
 - That all the `--jobs` are used, and the defaults of 5 minutes and 16 MiB.
 - Filling in the scheduler's arguments, and its folder, environment and input.
 - That a pipe, or one of the tool's own streams by its usual name, is refused as `{targets}`.

@@ -1,24 +1,33 @@
 # Notes
 
 ## Open questions about the spec
-None.
+- Should a standby that fails the recheck ever be chosen? The ticket only names a missing file and
+  one that isn't a plan as reasons not to use it. But the spec's limits on airmass and the moon are
+  for any chosen plan, and the afternoon's may be for another night or an older list. So it's
+  rechecked as a run's plan is, and if it fails, it can't be used.
+- Should `--max-plan-bytes` cover the standby? The README promises that no larger plan is printed,
+  and the ticket doesn't lift that. So a larger standby can't be used.
 
 ## Rules that must always hold
-Those about the chosen plan hold across the runs of all rounds together.
+Those about the chosen plan hold across the runs of all rounds together. Rules 1 and 2 hold for a
+standby that's chosen, too.
 1. In the chosen plan, every target's recomputed airmass is below its limit, at both the start and
    the end of its observation.
 2. In the chosen plan, every observation is at least the required angle from the moon, at its start,
    at each minute after that and at its end.
 3. A run that was killed, crashed or failed rechecking is never chosen.
-4. No plan that passes observes more priority-weighted time than the chosen one, and no plan gets
-   credit for time that the night doesn't have.
+4. No run's plan that passes observes more priority-weighted time than the chosen one, and no plan
+   gets credit for time that the night doesn't have.
 5. Among equally good plans the smallest penalty wins, whichever run finishes first.
 6. A run that's found still going past its timeout is killed with all that it started. No run is
    stopped for what another one does, unless that one can't start.
 7. However a plan books the night, rechecking it follows the moon through the night at most once.
 8. The penalties tried are exactly those of the range, and of each round's narrowing and widening.
    Each gets one run, however many jobs there are and whichever run ends first.
-9. More rounds never give a worse plan, if each penalty's run comes out the same.
+9. More rounds never give a worse plan from the runs, if each penalty's run comes out the same. They
+   may find one that's worth less than the standby, and it's then chosen.
+10. The standby is chosen only when no run of any round made a plan that passes.
+11. Giving a standby never changes which penalties are tried.
 
 ## Other rules
 - Round 0's penalties are `--from`, and each `--step` after it up to and including `--to`. They may
@@ -37,6 +46,14 @@ Those about the chosen plan hold across the runs of all rounds together.
   whether another would have had something to try.
 - If the chosen penalty is the largest tried, the report's last line says that the range may be too
   short. It does so even if that's the only penalty, or is `--up-to`.
+- The `--standby` file is read only when the search is over and no run's plan has passed. So a bad
+  one goes unnoticed until it's needed, and a run's empty plan is chosen ahead of it.
+- A standby that passes is printed byte for byte, with exit code 0. It has no row among the runs. The
+  report shows it as recomputed, like any chosen plan, and ends by saying that it was chosen.
+- A standby can't be used if its file can't be read, is over `--max-plan-bytes`, isn't a plan, or
+  fails the recheck for tonight's list and site. One bad observation spoils all of it. The report
+  gives the reason after its table of runs, and the exit code is 1.
+- If nothing is chosen, the exit code is 1 even if the report couldn't be written.
 - The target list gives the night, and a plan that observes outside it fails. The sun isn't looked at.
 - Observations can't overlap, since there's one telescope.
 - A larger priority counts for more.
@@ -68,7 +85,7 @@ Those about the chosen plan hold across the runs of all rounds together.
 - A run that exits, but leaves a process running for over a second, counts as killed. The wait for
   that process counts toward the run's timeout.
 - If a run in any round can't be started, as when the machine is out of processes, the others are
-  killed, nothing is chosen and there's no report.
+  killed, nothing is chosen, not even a standby, and there's no report.
 - Schedulers share the tool's folder and environment, get no input, and are killed if the tool is.
   They aren't suspended with it. If a run's stet-exec process is killed, what it started lives on.
 - Each scheduler reads the target list for itself. So if it's passed as `{targets}`, a pipe or a

@@ -4,10 +4,10 @@ import unicode
 import ./night { Priority }
 import ./penalties { penalty_text }
 import ./plan { Score }
-import ./recheck { Fault, Measured }
+import ./recheck { Fault, Measured, Rejection }
 import ./runs { Failure }
 import ./search { Outcome }
-import ./trials { Comparison, Trial, Winner }
+import ./trials { Comparison, Passed, Trial }
 
 // All text from a scheduler goes through format_table, which replaces its control characters.
 pub fn text(outcome: Outcome, shows_rounds: Bool) -> Text {
@@ -18,7 +18,7 @@ pub fn text(outcome: Outcome, shows_rounds: Bool) -> Text {
     report.add("Search ended after round {outcome.last_round}: {prospect}.\n")
   }
 
-  if comparison.winner is some(winner) { report.add("\n{winner_text(winner)}") }
+  if comparison.winner is some(winner) { report.add("\n{chosen_text(winner.passed)}") }
   if comparison.is_won_by_largest() {
     report.add("The chosen penalty is the largest tried, so the range may be too short.\n")
   }
@@ -45,12 +45,13 @@ fn trial_row(trial: Trial, is_chosen: Bool) -> List<Text> {
     :passed(passed) => [penalty, hours(passed.score), if is_chosen { "chosen" } else { "passed" }]
     :run_failed(failure) => [penalty, "-", failure_text(failure) + last_words]
     :not_a_plan(reason) => [penalty, "-", "not a plan: {reason}{last_words}"]
-    :rejected(rejection) => {
-      observation = rejection.observation
-      reason = fault_text(rejection.fault)
-      [penalty, "-", "rejected: {observation.target} from {stamp(observation.start)} {reason}"]
-    }
+    :rejected(rejection) => [penalty, "-", "rejected: {rejection_text(rejection)}"]
   }
+}
+
+fn rejection_text(rejection: Rejection) -> Text {
+  observation = rejection.observation
+  "{observation.target} from {stamp(observation.start)} {fault_text(rejection.fault)}"
 }
 
 fn failure_text(failure: Failure) -> Text {
@@ -78,11 +79,11 @@ fn fault_text(fault: Fault) -> Text {
   }
 }
 
-fn winner_text(winner: Winner) -> Text {
-  if winner.passed.measured.is_empty() { return "The chosen plan observes nothing.\n" }
+fn chosen_text(chosen: Passed) -> Text {
+  if chosen.measured.is_empty() { return "The chosen plan observes nothing.\n" }
 
   var rows: List<List<Text>> = [["target", "start", "end", "airmass", "moon deg"]]
-  for measured in winner.passed.measured { rows.push(measured_row(measured)) }
+  for measured in chosen.measured { rows.push(measured_row(measured)) }
   "The chosen plan, as recomputed:\n{unicode.format_table(rows, [:left, :left, :left, :left, :right])}"
 }
 

@@ -33,11 +33,28 @@ pub fn Comparison.is_won_by_largest(self) -> Bool {
 // Returns the run's priority-weighted time, or none unless it finished and its plan is sound.
 pub spec fn merit(run: Run, night: Night, site: Site) -> Int? {
   :finished(output) = run.ending else return none
+  plan_merit(output, night, site)
+}
+
+// Returns the priority-weighted time of a plan as it's printed, or none unless it's sound.
+pub spec fn plan_merit(output: [u8], night: Night, site: Site) -> Int? {
   if json.decode<Plan>(output) returns plan and is_sound(plan, night, site) {
     return plan.observations.sum(observation => weighted_time(night, observation))
   }
 
   none
+}
+
+// Fails unless this is a plan that passes. No plan is chosen without going through here.
+pub fn check_plan(output: [u8], night: Night, site: Site) -> Passed {
+  claim succeeds == (plan_merit(output, night, site) is not none)
+  claim if succeeds {
+    result.output == output and plan_merit(output, night, site) == result.score
+  }
+
+  plan = json.decode<Plan>(output)
+  measured = recheck.recheck(plan, night, site)
+  Passed { output, measured, score: plan.score(night) }
 }
 
 fn judge(run: Run, night: Night, site: Site) -> Verdict {
@@ -50,9 +67,14 @@ fn judge(run: Run, night: Night, site: Site) -> Verdict {
   match run.ending {
     :failed(failure) => :run_failed(failure)
     :finished(output) => {
-      plan = json.decode<Plan>(output) catch e { return :not_a_plan("{e}") }
-      measured = recheck.recheck(plan, night, site) catch rejection { return :rejected(rejection) }
-      :passed(Passed { output, measured, score: plan.score(night) })
+      passed = check_plan(output, night, site) catch e {
+        return match e {
+          json.Error(error) => :not_a_plan("{error}")
+          Rejection(rejection) => :rejected(rejection)
+        }
+      }
+
+      :passed(passed)
     }
   }
 }

@@ -10,6 +10,7 @@ import ./report
 import ./runs { Limits, Positive }
 import ./scheduler
 import ./search { Search, ended_runs }
+import ./standby { Standby }
 import ./trials { Round }
 
 type Timeout = Duration where it > 0s, "has to be over 0s"
@@ -25,6 +26,7 @@ data Options {
   step: Step,                           // the gap between penalties
   refine: Round = 0,                    // how many more rounds may home in on the best penalty
   up_to: Penalty?,                      // let those rounds go past --to, as far as this
+  standby: cli.File?,                   // a plan to fall back on, if no run makes one that passes
   timeout: Timeout = 5m,                // kill a run that takes longer than this
   jobs: Positive?,                      // how many runs at once, if not one for each CPU
   max_plan_bytes: Positive = 16 << 20,  // kill a run that prints more than this
@@ -43,6 +45,7 @@ Options is cli.Cli {
   step as "--step PENALTY",
   refine as "--refine ROUNDS",
   up_to as "--up-to PENALTY",
+  standby as "--standby PATH",
   scheduler as "SCHEDULER",
   arguments as "ARGUMENT"
 }
@@ -172,10 +175,18 @@ fn run_trials(options: Options) {
     fail Problem.bad_setup("can't start {name} for penalty {penalty_text(e.penalty)}: {e.reason}")
   }
 
-  reported = Stderr.write(report.text(outcome, shows_rounds: options.refine > 0))
+  var account = report.text(outcome, shows_rounds: options.refine > 0)
+  var choice = outcome.comparison.winner?.passed
+  if choice is none and options.standby is some(file) {
+    standby = Standby.read(file.path(), options.max_plan_bytes, night, site)
+    account.add(report.standby_text(standby))
+    if standby is :usable(passed) { choice = passed }
+  }
 
-  winner = outcome.comparison.winner else fail Problem.no_plan
-  io.write_stdout(winner.passed.output) catch e { fail Problem.output_lost("plan", "{e}") }
+  reported = Stderr.write(account)
+
+  chosen = choice else fail Problem.no_plan
+  io.write_stdout(chosen.output) catch e { fail Problem.output_lost("plan", "{e}") }
 
   // Only the report shows that some runs were killed, so losing it isn't a success.
   if reported is :failed(cause) { fail Problem.output_lost("report", "{cause}") }

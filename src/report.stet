@@ -1,4 +1,5 @@
 // Tells the astronomer what became of each run, and the recomputed numbers of the chosen plan.
+import printf
 import time
 import unicode
 import ./night { Priority }
@@ -7,6 +8,7 @@ import ./plan { Score }
 import ./recheck { Fault, Measured, Rejection }
 import ./runs { Failure }
 import ./search { Outcome }
+import ./standby { Flaw, Standby }
 import ./trials { Comparison, Passed, Trial }
 
 // All text from a scheduler goes through format_table, which replaces its control characters.
@@ -24,6 +26,25 @@ pub fn text(outcome: Outcome, shows_rounds: Bool) -> Text {
   }
 
   report
+}
+
+// This ends the report, if the standby was needed.
+pub fn standby_text(standby: Standby) -> Text {
+  match standby {
+    :usable(passed) =>
+      "\n{chosen_text(passed)}No run made a plan that passes, so the standby plan was chosen.\n"
+    :unusable(flaw) =>
+      "\nThe standby plan can't be used: {printf.replace_control_chars(flaw_text(flaw))}\n"
+  }
+}
+
+fn flaw_text(flaw: Flaw) -> Text {
+  match flaw {
+    :unreadable(reason) => reason
+    :too_large => "it's over --max-plan-bytes"
+    :not_a_plan(reason) => "it isn't a plan: {reason}"
+    :rejected(rejection) => rejection_text(rejection)
+  }
 }
 
 fn trials_table(comparison: Comparison, shows_rounds: Bool) -> Text {

@@ -1,0 +1,168 @@
+// These tests run the real main with a standby, and scripted schedulers.
+import exec { Script }
+import server/scenarios { CommandResult, run_command, start_command }
+import ./helpers { plan_text, prints, target_list, verdicts }
+import ./main
+
+with scenarios
+
+const chosen_line = "No run made a plan that passes, so the standby plan was chosen.\n"
+
+// It's worth 12 priority-hours, and isn't laid out as the tool would write it.
+const afternoon = """
+  \{ "made": "this afternoon",
+    "observations": [
+      \{"target": "M81", "start": "2027-01-17T23:00:00-07:00", "end": "2027-01-18T05:00:00-07:00"}
+    ]
+  }
+
+  """
+
+// Every run crashes, unless the scene says otherwise.
+fn with_standby(contents: Str?, scene: fn()) {
+  run_as_written()  // A damaged range can have millions of penalties.
+  files: List<(Str, [u8])> = [("night.json", target_list.bytes)]
+  scenarios.run(main.main, autostart: false, files: files, () => {
+    if contents is some(text) { scenarios.write_file("afternoon.json", text) }
+    Exec.register("planner", Script { code: 1 })
+    scene()
+  })
+}
+
+fn command_line(options: Str = "") -> Text {
+  "--targets night.json --latitude 31.96 --longitude -111.6 --from 0 --to 6 --step 3"
+    + " --standby afternoon.json {options} planner \{penalty}"
+}
+
+fn moonlit() -> Text { plan_text("M45", "04:00", "06:00") }
+fn modest() -> Text { plan_text("M42", "04:00", "06:00") }
+fn started() -> Text { Exec.calls.map(call => call[1]).join(" ") }
+
+test "if every run crashes, the standby is printed byte for byte" {
+  with_standby(afternoon, () => {
+    result = run_command(command_line())
+    expect result.exit_code == 0 and result.stdout == afternoon
+    expect result.stderr == """
+      penalty  priority-hours  result
+            0               -  crashed: exit code 1
+            3               -  crashed: exit code 1
+            6               -  crashed: exit code 1
+
+      The chosen plan, as recomputed:
+      target  start                 end                   airmass         moon deg
+      M81     2027-01-18T06:00:00Z  2027-01-18T12:00:00Z  1.482 to 1.354     67.32
+      No run made a plan that passes, so the standby plan was chosen.
+
+      """
+  })
+}
+
+test "the standby waits for the whole search, however its runs fail" {
+  with_standby(afternoon, () => {
+    for penalty in ["0", "3"] { Exec.register("planner", prints(moonlit()), [penalty]) }
+    Exec.register("planner", Script { steps: [:stdout(modest())], code: 7 }, ["6"])
+    Exec.register("planner", Script { steps: [:stdout(modest()), :sleep(30s)] }, ["9"])
+    Exec.register("planner", prints("sorry"), ["12"])
+    result = run_command(command_line("--timeout 2s --refine 5 --up-to 12"))
+    expect result.exit_code == 0 and result.stdout == afternoon and started() == "0 3 6 9 12"
+    expect verdicts(result)[6..] == [] and result.stderr.ends_with(chosen_line)
+    expect verdicts(result)[5] == "Search ended after round 2: nothing left to try."
+  })
+}
+
+test "any run's plan that passes comes first, and the standby isn't mentioned" {
+  contents: Str? = each(some(afternoon), some("sorry"), none)
+  made = each(modest(), `{"observations":[]}`)
+  with_standby(contents, () => {
+    Exec.register("planner", prints(made), ["3"])
+    result = run_command(command_line())
+    expect result.exit_code == 0 and result.stdout == made
+    expect result == run_command(command_line().replace("--standby afternoon.json", ""))
+  })
+}
+
+test "the standby isn't a leader, so the search widens until a run passes" {
+  with_standby(afternoon, () => {
+    Exec.register("planner", prints(modest()), ["15"])
+    result = run_command(command_line("--refine 2 --up-to 24"))
+    expect result.exit_code == 0 and result.stdout == modest() and started() == "0 3 6 9 15"
+    expect result.stderr.ends_with("so the range may be too short.\n")
+  })
+}
+
+test "a standby that's missing, isn't a plan or fails the recheck can't be used" {
+  twice = modest().replace(
+    "}]",
+    `},{"target":"M81","start":"2027-01-18T05:00:00Z","end":"2027-01-18T07:00:00Z"}]`,
+  )
+  (contents, reason): (Text?, Str) = each(
+    (none, "afternoon.json: no such file or folder"),
+    (some(""), "it isn't a plan: "),
+    (some(afternoon[..80]), "it isn't a plan: "),
+    (some(target_list), "it isn't a plan: "),
+    (
+      some(moonlit()),
+      "M45 from 2027-01-18T04:00:00Z is 2.592 deg from the moon at 06:00:00, and needs 20",
+    ),
+    (some(plan_text("M42", "05:00", "09:00")), "M42 from 2027-01-18T05:00:00Z has airmass "),
+    (
+      some(modest().replace("-18T", "-17T")),
+      "M42 from 2027-01-17T04:00:00Z isn't within the night",
+    ),
+    (
+      some(plan_text("M1", "04:00", "06:00")),
+      "M1 from 2027-01-18T04:00:00Z isn't in the target list",
+    ),
+    (some(twice), "M81 from 2027-01-18T05:00:00Z overlaps an observation of M42"),
+  )
+  with_standby(contents, () => {
+    result = run_command(command_line())
+    expect result.exit_code == 1 and result.stdout == "" and verdicts(result).size == 3
+    lines = result.stderr.lines()
+    expect lines[5].starts_with("The standby plan can't be used: {reason}")
+    expect lines[6..] == ["moontrials: no run made a plan that passes"]
+  })
+}
+
+test "a standby is held to --max-plan-bytes" {
+  with_standby(afternoon, () => {
+    expect run_command(command_line("--max-plan-bytes {afternoon.size}")).stdout == afternoon
+    result = run_command(command_line("--max-plan-bytes {afternoon.size - 1}"))
+    expect result.exit_code == 1 and result.stdout == ""
+    expect result.stderr.contains("\nThe standby plan can't be used: it's over --max-plan-bytes\n")
+  })
+}
+
+test "a standby that observes nothing is pointed out" {
+  with_standby(`{"observations":[]}`, () => {
+    result = run_command(command_line())
+    expect result.exit_code == 0 and result.stdout == `{"observations":[]}`
+    expect result.stderr.ends_with("\nThe chosen plan observes nothing.\n{chosen_line}")
+  })
+}
+
+test "a standby can't add a line or a color to the report" {
+  with_standby(plan_text("x\n{chosen_line}\u{1b}[8m", "04:00", "06:00"), () => {
+    result = run_command(command_line())
+    expect result.stderr.lines().size == 7 and not result.stderr.contains("\u{1b}")
+  })
+}
+
+test "a scheduler that can't start isn't made up for by the standby, in any round" {
+  penalty = each("0", "9")
+  with_standby(afternoon, () => {
+    Exec.register("planner", Script { runnable: false }, [penalty])
+    message = "moontrials: can't start planner for penalty {penalty}: it isn't a program\n"
+    expect run_command(command_line("--refine 1 --up-to 9"))
+      == CommandResult { exit_code: 2, stderr: message }
+  })
+}
+
+test "a standby that can't be written isn't a success" {
+  with_standby(afternoon, () => {
+    Exec.register("planner", Script { steps: [:sleep(1s)], code: 1 })
+    process = start_command(command_line())
+    process.close_output()
+    expect process.wait_for_exit(1m) == 3
+  })
+}

@@ -302,21 +302,38 @@ fn World.register(self, seed: u64) {
   }
 }
 
-fn World.command(self, rounds: Int, jobs: Int) -> Text {
+// What --standby may name. Those that pass are worth less than any run's plan, or more.
+type Spare = not_given | missing | cut_short | moonlit | meager | splendid
+
+fn Spare.contents(self) -> Text? {
+  match self {
+    :not_given | :missing => none
+    :cut_short => some(polaris(8)[..40])
+    :moonlit => moonlit()
+    :meager => plan_text("Polaris", "02:00", "02:30")
+    :splendid => polaris(8)
+  }
+}
+
+fn World.command(self, rounds: Int, jobs: Int, spare: Spare = :not_given) -> Text {
   var options = "--from {millionths(@from())} --to {millionths(@to())} --step {millionths(@step)}"
+  if spare is not :not_given { options.add(" --standby spare.json") }
   if rounds > 0 and @up_to() is some(limit) { options.add(" --up-to {millionths(limit)}") }
   command_line("{options} --refine {rounds} --jobs {jobs} --timeout 10s")
 }
 
+// The model's search knows nothing of the standby.
 test "a search agrees with the model, whichever run ends first" (
   world: World,
+  spare: Spare,
   jobs: Few,
   seed: u64,
 ) {
   set_time_limit(120s)
   with_tool(() => {
     world.register(seed)
-    result = run_command(world.command(world.rounds, jobs))
+    if spare.contents() is some(text) { scenarios.write_file("spare.json", text) }
+    result = run_command(world.command(world.rounds, jobs, spare))
     expected = world.model(world.rounds)
     tried = expected.round_of.keys().sorted()
     expect Exec.calls.map(call => call[1]).sorted() == tried.map(millionths).sorted()
@@ -329,7 +346,11 @@ test "a search agrees with the model, whichever run ends first" (
 
     expect rows[tried.size] == expected.last_line
     expect result.stderr.ends_with("too short.\n") == (expected.leader == tried.last())
+    expect result.stderr.contains("standby")
+      == (expected.leader is none and spare is not :not_given)
     match expected.leader {
+      none if spare is :meager | :splendid =>
+        expect result.exit_code == 0 and spare.contents() == result.stdout
       none => expect result.exit_code == 1 and result.stdout == ""
       some(best) =>
         expect result.exit_code == 0 and result.stdout == polaris(world.fate(best).hours else 0)

@@ -166,3 +166,21 @@ test "a standby that can't be written isn't a success" {
     expect process.wait_for_exit(1m) == 3
   })
 }
+
+// A fault may crash the one good run, so the report says whether its plan was made.
+test "whatever fails, the standby is printed only if it passes and no run's plan did" {
+  contents = each(afternoon, moonlit())
+  last_run = each(prints(modest(), after: 1s), Script { code: 1 })
+  with_standby(contents, () => {
+    Exec.register("planner", last_run, ["9"])
+    result = simulate(() => run_command(command_line("--refine 1 --up-to 9")))
+    expect modest().starts_with(result.stdout) or afternoon.starts_with(result.stdout)
+    if result.exit_code is 1 | 2 { expect result.stdout == "" }
+    if result.exit_code != 0 { return }
+
+    expect started() == "0 3 6 9"
+    was_made = verdicts(result)[3].contains("2.000")
+    expect result.stdout == if was_made { modest() } else { afternoon }
+    expect result.stderr.ends_with(chosen_line) == not was_made
+  })
+}

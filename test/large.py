@@ -49,3 +49,11 @@ run = subprocess.run([os.environ["PROGRAM"], "--targets", "night.json", *options
 assert run.returncode == 0, run.stderr
 assert run.stdout == Path("best").read_text()
 assert run.stderr.count(" overlaps an observation of ") == 5
+
+# If all 300 runs crash, the standby is rechecked against the same list.
+run = subprocess.run([os.environ["PROGRAM"], "--targets", "night.json", *options, "--standby=best",
+                      "sh", "-c", "exit 1", "{penalty}"], capture_output=True, text=True)
+assert run.returncode == 0, run.stderr
+assert run.stdout == Path("best").read_text()
+assert run.stderr.count(" crashed: exit code 1\n") == 300
+assert run.stderr.count("\nT") == 1 + 1320, "expected a heading, and a row for each observation"

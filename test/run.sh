@@ -93,6 +93,29 @@ grep -q '^ *10 .* printed more' report || fail "expected the run for penalty 10 
 (trials --from 10 --to 11 --max-plan-bytes 16777217) || fail "expected a plan of over 16 MiB"
 ./planner 10 | cmp - chosen || fail "expected the plan for penalty 10, byte for byte"
 
+# The standby may be as large as a run's plan, and may be a link. It's only needed if no run passes.
+./planner 11 > afternoon
+ln -s afternoon standby
+(trials --from 2 --to 3 --standby standby) || fail "expected the standby"
+cmp afternoon chosen || fail "expected the standby, byte for byte"
+tail -n 1 report | grep -q 'so the standby plan was chosen.$' || fail "expected word of the standby"
+./planner 10 > oversized
+for unusable in oversized /dev/zero gone gone/plan .; do
+  code=0
+  (trials --from 2 --to 3 --standby "$unusable") || code=$?
+  [ "$code" = 1 ] && [ ! -s chosen ] || fail "expected exit code 1 for $unusable, but got $code"
+  grep -q "^The standby plan can't be used: ." report || fail "expected a reason for $unusable"
+  (trials --from 7 --to 7 --standby "$unusable") || fail "expected no need of $unusable"
+  ./planner 7 | cmp - chosen || fail "expected the plan for penalty 7, byte for byte"
+done
+
+if [ -w /dev/full ]; then
+  code=0
+  (trials_to /dev/full --from 2 --to 3 --standby standby) || code=$?
+  [ "$code" = 3 ] || fail "expected exit code 3 for a standby's lost report, but got $code"
+  cmp afternoon chosen || fail "expected the standby, though the report was lost"
+fi
+
 # A scheduler shares the tool's folder and environment, but not its input.
 echo typed | (export SEEING=good; trials --from 12 --to 12) || true
 grep -qF "(it said: good in $(pwd -P) with [])" report || fail "expected the tool's surroundings"

@@ -82,18 +82,48 @@ spec fn Options.search(self) -> Search {
 
 spec fn Options.site(self) -> Site { Site { latitude: @latitude, longitude: @longitude } }
 
+spec fn no_run_passes(night: Night, site: Site) -> Bool {
+  every run in ended_runs() { trials.merit(run, night, site) is none }
+}
+
 fn run_trials(options: Options) {
   // What's printed is the best plan of all the runs of a whole search, by this target list and at
-  // this site.
+  // this site. Only if none of them passes can it be the standby.
   claim never uses Stdout except [io.write_stdout]
   claim before io.write_stdout(printed) {
     any read_night(_) returned listed {
       any Search.run(_, _, _, _, _) returned found {
-        found.comparison.winner is some(best)
-          and printed == best.passed.output
-          and trials.is_best(best, ended_runs(), listed, options.site())
+        match found.comparison.winner {
+          some(best) => printed == best.passed.output
+            and trials.is_best(best, ended_runs(), listed, options.site())
+          none => no_run_passes(listed, options.site())
+            and any Standby.read(_, _, _, _) returned :usable(spare) { printed == spare.output }
+        }
       }
     }
+  }
+
+  // Wherever a plan came from, the telescope never gets one that breaks tonight's limits.
+  claim before io.write_stdout(printed) {
+    any read_night(_) returned listed {
+      trials.plan_merit(printed, listed, options.site()) is not none
+    }
+  }
+
+  // The standby is the one that --standby names, and is judged as the runs are.
+  claim before Standby.read(path, max_bytes, judged_by, place) {
+    options.standby is some(file)
+      and identical(path, file.path())
+      and max_bytes == options.max_plan_bytes
+      and identical(place, options.site())
+      and last read_night returned listed
+      and identical(judged_by, listed)
+  }
+
+  // It isn't even read until the search is over and no run has passed, so it can't sway the search.
+  claim never uses files except [check_shareable, read_night, runs.start, Standby.read]
+  claim before Standby.read(_, _, judged_by, place) {
+    Search.run returned _ and no_run_passes(judged_by, place)
   }
 
   // The search is the one that was asked for, and its leaders are judged as the printed plan is.
@@ -113,9 +143,13 @@ fn run_trials(options: Options) {
   // It only says that no plan passes once the search is over.
   claim if fails :no_plan {
     any read_night(_) returned listed {
-      Search.run returned _
-        and every run in ended_runs() { trials.merit(run, listed, options.site()) is none }
+      Search.run returned _ and no_run_passes(listed, options.site())
     }
+  }
+
+  // Nor does it give up while there's a standby that can be used.
+  claim if fails :no_plan and options.standby is not none {
+    Standby.read called and Standby.read never returned :usable(_)
   }
 
   // Once the search is over, only a failed write can keep a plan that passes from being printed.

@@ -4,7 +4,7 @@ import json
 import ./earth { Site }
 import ./night { Night }
 import ./recheck { Rejection }
-import ./trials { Passed }
+import ./trials { Passed, plan_merit }
 
 pub type Standby = usable(Passed) | unusable(Flaw)
 
@@ -16,6 +16,15 @@ pub type Flaw =
 
 // It's judged as a run's plan is, since it may have been made for another night, list or site.
 pub fn Standby.read(path: Path, max_bytes: Int, night: Night, site: Site) -> Standby {
+  // It's usable just if this file can be read within the limit, and holds a plan that passes.
+  claim io.read.calls.size == 1
+  claim before io.read(from, limit) { identical(from, path) and limit == max_bytes }
+  claim (result is :usable(_))
+    == any io.read(_, _) returned source { plan_merit(source, night, site) is not none }
+  claim if result is :usable(passed) {
+    any io.read(_, _) returned source { passed.output == source }
+  }
+
   source = io.read(path, max_bytes) catch e {
     return :unusable(if e.reason is :too_large { :too_large } else { :unreadable(e.unquoted()) })
   }

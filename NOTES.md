@@ -53,6 +53,7 @@ standby that's chosen, too.
 - A standby can't be used if its file can't be read, is over `--max-plan-bytes`, isn't a plan, or
   fails the recheck for tonight's list and site. One bad observation spoils all of it. The report
   gives the reason after its table of runs, and the exit code is 1.
+- No timeout covers reading the standby, so if it's a pipe, the tool waits for its writer.
 - If nothing is chosen, the exit code is 1 even if the report couldn't be written.
 - The target list gives the night, and a plan that observes outside it fails. The sun isn't looked at.
 - Observations can't overlap, since there's one telescope.

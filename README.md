@@ -3,7 +3,8 @@
 Finds how much a night planner should penalize targets near the moon. It runs your scheduler once
 for each penalty, kills the runs that take too long, and rechecks each plan's airmass and moon
 separation by its own astronomy. Of the plans that pass, it prints the one with the most
-priority-weighted time. It can also run more rounds, to home in on the best penalty.
+priority-weighted time. It can also run more rounds, to home in on the best penalty, and fall
+back on a standby plan if none passes.
 
     stet build -o tmp/moontrials
     tmp/moontrials --targets example/night.json --latitude 31.96 --longitude -111.6 \
@@ -74,6 +75,29 @@ past the end of the range. "Nothing left to try" doesn't mean that no penalty do
 With or without `--refine`, if the chosen penalty is the largest tried, the report ends by saying
 that the range may be too short.
 
+## Falling back on a standby plan
+`--standby PATH` names a plan that you made earlier, in the form that a scheduler prints. If the
+search is over and no run has made a plan that passes, the standby is printed byte for byte, and the
+exit code is 0. Here the range is too short, so the first example's plan is chosen:
+
+    tmp/moontrials --targets example/night.json --latitude 31.96 --longitude -111.6 \
+      --from 0 --to 3 --step 3 --standby tmp/plan.json --timeout 30s \
+      example/scheduler.py {targets} {latitude} {longitude} {penalty} > tmp/dusk.json
+
+The report shows the runs and the standby's recomputed numbers, and ends with:
+
+    No run made a plan that passes, so the standby plan was chosen.
+
+**The standby is rechecked like any other plan,** against this run's target list and site, and is
+held to `--max-plan-bytes`. If it fails, or its file is missing or isn't a plan, nothing is chosen and
+the exit code is 1. The report says why:
+
+    The standby plan can't be used: M45 from 2027-01-18T02:00:00Z is 3.700 deg from the moon at 03:00:00, and needs 30
+
+If any run's plan passes, the standby isn't even read. So more rounds may find a plan that's worth
+less than the standby, and choose it. The standby doesn't make up for a scheduler that can't be
+started. Don't send the output to the standby's own file, since the shell empties that first.
+
 ## The target list
 Positions are J2000, in degrees. A larger priority counts for more. Every field here is required,
 and you can add others for your scheduler.
@@ -109,31 +133,35 @@ Proved:
   runs, and no other. No penalty is run twice, or is below `--from` or past both `--to` and
   `--up-to`. Each run's command is made from its own penalty and your arguments, target list and site.
 - **The rounds.** The search ends after `--refine` more rounds, or sooner just if the next has nothing
-  to try. The plan is chosen from the runs of all rounds and from no other, and all that's proved
-  below holds across the rounds together. Adding runs never loses the plan or gives one that's worth
-  less.
+  to try. The best plan is chosen from the runs of all rounds and from no other, and all that's
+  proved below holds across the rounds together. Adding runs never loses that plan or gives one
+  that's worth less.
 - **The limits.** There are never more than `--jobs` runs going, or one for each CPU without it.
   Each run is given `--timeout` as its time limit, and no plan over `--max-plan-bytes` is printed.
   Short of its time limit, the tool only stops a run that printed more than that, or all of them if
   one can't be started or the tool itself is ended.
 - **The runs.** A run counts as finished exactly when its scheduler exited with 0 by itself, and all
-  of its output was read and fit the limit. The printed plan is all the output of a finished run.
-- **The recheck.** A finished run's plan is accepted exactly when it can be read and meets the three
-  conditions above, for the site that you gave and the times and limits in the `--targets` file.
-  Only an accepted plan is printed. For any plan, the moon is looked at no more than once for each
-  minute of the night and twice for each observation.
-- **The choice.** No accepted plan has more priority-weighted time than the printed one, or as much
-  with a smaller penalty. The same runs give the same plan, in whatever order they ended. No plan is
-  worth more than the whole night at the list's top priority.
+  of its output was read and fit the limit. The printed plan is all the output of a finished run,
+  unless it's the standby.
+- **The recheck.** A finished run's plan, or a standby that's needed, is accepted exactly when it can
+  be read and meets the three conditions above, for the site that you gave and the times and limits
+  in the `--targets` file. Only an accepted plan is printed. For any plan, the moon is looked at no
+  more than once for each minute of the night and twice for each observation.
+- **The choice.** No run's accepted plan has more priority-weighted time than the printed one, or as
+  much with a smaller penalty. The same runs give the same plan, in whatever order they ended. No
+  run's plan is worth more than the whole night at the list's top priority.
+- **The standby.** It's read only once the search is over and no run of any round has made a plan
+  that passes. So it's chosen only then, and has no part in which penalties are tried. What's printed
+  is just what was read from the `--standby` file.
 - **The outcome.** If the search is over and any plan is accepted, the tool writes one. Given valid
   options, it exits with 0 only if that plan and a report were written, and with 1 only if no
-  penalty's run made a plan that passes.
+  penalty's run made a plan that passes and there's no standby that can be used.
 
 Where the proofs stop:
 - They take the recomputed airmass and moon separation as given, and say nothing of the moon between
   one minute's look and the next.
-- They take the word of Stet's libraries for what the command line and the JSON say, and for what
-  each process printed and how it ended.
+- They take the word of Stet's libraries for what the command line, the files and the JSON say, and
+  for what each process printed and how it ended.
 - They don't say how soon a run is killed once its time is up. One that ends first counts as
   finished (see NOTES.md).
 - They don't say that the tool finishes, or that it can't panic.
@@ -147,9 +175,9 @@ Only tested:
 - That between two looks the moon comes under 0.008 degrees closer than was seen.
 - That a run really is killed, with all that it started, at its time limit, when it prints too much
   or when the tool is stopped. These are tried on real processes, and the first two in simulation.
-- That rerunning the whole tool with more rounds never gives a worse plan, and that other `--jobs`
-  and orders of ending give the same search. These follow from the rules above if each penalty's run
-  comes out the same, but no claim compares two whole searches.
+- That rerunning the whole tool with more rounds never gives a worse plan from the runs, and that
+  other `--jobs` and orders of ending, or a standby, give the same search. These follow from the
+  rules above if each penalty's run comes out the same, but no claim compares two whole searches.
 - That all the `--jobs` are used, and the defaults of 5 minutes and 16 MiB.
 - Filling in the scheduler's arguments, and its folder, environment and input.
 - That a pipe, or one of the tool's own streams by its usual name, is refused as `{targets}`.

@@ -35,6 +35,11 @@ assert [" ".join(row[:4]) for row in rows[:10]] == [
     "7.5 4 25.000 passed", "9 3 22.000 passed", "12 2 19.000 passed"], rows
 assert " ".join(rows[10]) == "Search ended after round 4: more rounds may help.", rows
 
+site_and_list = [EXAMPLE / "night.json", "31.96", "-111.6"]
+Path("plan.json").write_bytes(subprocess.check_output([scheduler[0], *site_and_list, "6"]))
+rows = trials(*site_and_list, 3, "--standby=plan.json", *scheduler)
+assert " ".join(rows[-1]) == "No run made a plan that passes, so the standby plan was chosen.", rows
+
 rng = random.Random(1)
 minute = timedelta(minutes=1)
 for _ in range(100):

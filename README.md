@@ -129,40 +129,44 @@ tolerance is given, so have your scheduler keep a small margin.
 ## What's proved, and what's tested
 Proved:
 - **The penalties.** Round 0 has one run for each penalty from `--from` to `--to`, by `--step`. Each
-  later round has one for each penalty that narrowing and widening call for, given all the earlier
-  runs, and no other. No penalty is run twice, or is below `--from` or past both `--to` and
-  `--up-to`. Each run's command is made from its own penalty and your arguments, target list and site.
-- **The rounds.** The search ends after `--refine` more rounds, or sooner just if the next has nothing
-  to try. The best plan is chosen from the runs of all rounds and from no other, and all that's
-  proved below holds across the rounds together. Adding runs never loses that plan or gives one
-  that's worth less.
+  later round runs just the penalties that narrowing and widening call for. No penalty is run twice.
+  None is below `--from`, or above `--to` unless `--up-to` allows it.
+- **The commands.** Each run's command is built from its own penalty and your arguments, target list
+  and site. That they're filled in correctly is only tested.
+- **The rounds.** The search ends after `--refine` more rounds. It ends sooner only if the next
+  round has nothing to try, or a run can't be started.
 - **The limits.** There are never more than `--jobs` runs going, or one for each CPU without it.
-  Each run is given `--timeout` as its time limit, and no plan over `--max-plan-bytes` is printed.
-  Short of its time limit, the tool only stops a run that printed more than that, or all of them if
-  one can't be started or the tool itself is ended.
-- **The runs.** A run counts as finished exactly when its scheduler exited with 0 by itself, and all
-  of its output was read and fit the limit. The printed plan is all the output of a finished run,
-  unless it's the standby.
-- **The recheck.** A finished run's plan, or a standby that's needed, is accepted exactly when it can
-  be read and meets the three conditions above, for the site that you gave and the times and limits
-  in the `--targets` file. Only an accepted plan is printed. For any plan, the moon is looked at no
-  more than once for each minute of the night and twice for each observation.
-- **The choice.** No run's accepted plan has more priority-weighted time than the printed one, or as
-  much with a smaller penalty. The same runs give the same plan, in whatever order they ended. No
-  run's plan is worth more than the whole night at the list's top priority.
+  Each run is given `--timeout` as its time limit. No plan over `--max-plan-bytes` is printed.
+- **The runs.** A run counts as finished exactly when its scheduler exited with 0, the run wasn't
+  stopped, and all of its output was read and fit the limit. The printed plan is all the output of a
+  finished run, unless it's the standby.
+- **Stopping a run.** Before a run's time is up, the tool's own code stops it only if it prints too
+  much, or if another can't be started. It can be stopped in other ways too (see below).
+- **The recheck.** A finished run's plan, or a standby that's needed, passes exactly when it can be
+  read and meets the three conditions under "The scheduler". It's judged by your site, and by the
+  `--targets` file as it was when the tool started. Only a plan that passes is printed.
+- **The recheck's work.** For any plan, the moon is looked at no more than once for each minute of
+  the night, plus twice for each observation.
+- **The choice.** Of the runs that pass, in all rounds, the one with the most priority-weighted time
+  is chosen. A tie goes to the smallest penalty. So the order in which runs end doesn't matter, and
+  adding runs never makes the best run's plan worse. No run's plan is credited with more than the
+  whole night at the list's top priority.
 - **The standby.** It's read only once the search is over and no run of any round has made a plan
-  that passes. So it's chosen only then, and has no part in which penalties are tried. What's printed
-  is just what was read from the `--standby` file.
-- **The outcome.** If the search is over and any plan is accepted, the tool writes one. Given valid
-  options, it exits with 0 only if that plan and a report were written, and with 1 only if no
-  penalty's run made a plan that passes and there's no standby that can be used.
+  that passes. So it's chosen only then, and has no part in which penalties are tried. What's
+  printed is just what was read from the `--standby` file.
+- **The outcome.** If the search is over and any plan passes, the tool tries to write one. Given
+  valid options, it exits with 0 only if that plan and a report were written. It exits with 1 only
+  if no run's plan passes and there's no standby that can be used.
 
 Where the proofs stop:
-- They take the recomputed airmass and moon separation as given, and say nothing of the moon between
-  one minute's look and the next.
+- They take the recomputed airmass and moon separation as given. They say nothing of the moon
+  between one minute's look and the next, or of the airmass between an observation's two ends.
 - They take the word of Stet's libraries for what the command line, the files and the JSON say, and
   for what each process printed and how it ended.
-- They don't say how soon a run is killed once its time is up. One that ends first counts as
+- Those libraries also stop runs. **A run's plan is lost, even if it's good and in time,** if the
+  run leaves a process going for over a second after it exits, or if it uses the terminal, as to ask
+  for a password. All runs are stopped if the tool itself is ended.
+- The proofs don't say how soon a run is killed once its time is up. One that ends first counts as
   finished (see NOTES.md).
 - They don't say that the tool finishes, or that it can't panic.
 

@@ -48,3 +48,50 @@ and could cost observing time. The worst come first.
    was killed as having run past its timeout.
 9. **If a run's stet-exec process is killed,** what the run started outlives the timeout and the
    tool.
+
+## 2027-01-07, at cc39271
+**No bug found.** The code is the same as above, so this review looked where that one didn't. All of
+this was tried on the built tool:
+- **The target list:** about 70 odd ones. They had numbers with exponents or at their limits, times
+  in other forms, leap seconds, repeated and escaped keys, deep nesting, and odd names and encodings.
+- **The command line:** scheduler arguments that look like the tool's options, bytes that aren't
+  UTF-8, and file names with braces, newlines or `..` after a link. Also a standby whose link is
+  moved during the runs, or whose folder is only made then.
+- **Killing:** 3,600 runs that print a good plan and would exit with 0 once their child is killed,
+  or have left one behind. None passed. Nothing outlived the timeout in a tree 300 deep or 1,500
+  wide, one that kept forking, or the tool run inside itself. A plan of 15 MB got through among 40
+  runs that flooded their errors.
+- **The surroundings:** blocked and ignored signals, slow readers on nonblocking pipes, a terminal
+  that hangs up, a file size limit, and the tool's own file or folder removed while it runs.
+- **The moon:** at eight total eclipses from 1991 to 2028, none of them in the tests, it was within
+  0.008 degrees of the sun. That supports the README's 0.02, but only at new moon. The eclipses'
+  times and places were from memory, since there was no ephemeris to hand.
+- **Size:** 1,000 plans of 960 exposures each took 9 s.
+
+### For the owner to decide
+These add to the nine above. None breaks the spec, each was seen, and the worst come first. They use
+example/night.json and the README's site.
+
+10. **Runs that use the same scratch file get each other's plans.** Take penalties 0 to 12 by 3, and
+    `sh -c 'example/scheduler.py example/night.json 31.96 -111.6 $0 > out.json && cat out.json'
+    {penalty}`. With `--jobs 1`, penalty 6 wins with 25 priority-hours. With four jobs, eight tries
+    chose 0, 9 or 12, for as little as 19, and once nothing. The plan is still rechecked, but it may
+    be credited to the wrong penalty. Only NOTES.md says that the runs share a folder.
+11. **A wrong sign on the longitude gives a daytime plan,** with exit code 0 and no warning. With
+    `--longitude 111.6` for a site at 111.6 west, the chosen plan has M31 at 05:00Z, which is about
+    noon at the longitude given. The scheduler is told the same site, so the recheck agrees with it,
+    and the sun isn't looked at.
+12. **Nothing limits the whole search, and stopping it loses everything.** If the scheduler hangs on
+    each of 121 penalties, four jobs take 31 timeouts to reach the standby. That was 31 s with
+    `--timeout 1s`, so it's over two and a half hours by default, with nothing printed meanwhile.
+    SIGTERM or Ctrl-C gives no plan, standby or report, even when other runs have made good plans.
+13. **Two slips with `--standby` can leave the telescope idle.**
+    - An empty path, as from `--standby "$(ls plans/*.json)"` on a day with no plan, exits with 2
+      before anything runs, though the runs would pass. A missing file would have done no harm.
+    - At the end of an existing command, `--standby plan.json` goes to the scheduler, with no
+      warning. If the runs then fail, the exit code is 1 and the report doesn't mention a standby.
+14. **Staring at one target can win.** Eight hours on M81 alone score 32, and beat the example
+    scheduler's best plan, which scores 25. The list has no way to say how long a target needs.
+15. **A scheduler can't read the tool's other open files.** An argument such as `<(make_config)`
+    works from the shell, but under the tool the run fails with "/dev/fd/63: No such file or
+    directory".

@@ -7,6 +7,7 @@ import ./main
 with scenarios
 
 const chosen_line = "No run made a plan that passes, so the standby plan was chosen.\n"
+const empty = `{"observations":[]}`
 
 // It's worth 12 priority-hours, and isn't laid out as the tool would write it.
 const afternoon = """
@@ -70,14 +71,74 @@ test "the standby waits for the whole search, however its runs fail" {
   })
 }
 
-test "any run's plan that passes comes first, and the standby isn't mentioned" {
+test "a run's plan that's worth anything comes first, and the standby isn't mentioned" {
   contents: Str? = each(some(afternoon), some("sorry"), none)
-  made = each(modest(), `{"observations":[]}`)
+  made = each(modest(), modest().replace("06:00:00.000Z", "04:00:00.000001Z"))
   with_standby(contents, () => {
     Exec.register("planner", prints(made), ["3"])
     result = run_command(command_line())
     expect result.exit_code == 0 and result.stdout == made
     expect result == run_command(command_line().replace("--standby afternoon.json", ""))
+  })
+}
+
+test "the standby beats a plan that's empty, or only observes targets of priority 0" {
+  made = each(empty, modest())
+  with_standby(afternoon, () => {
+    scenarios.write_file("night.json", target_list.replace(`"priority": 1,`, `"priority": 0,`))
+    Exec.register("planner", prints(made), ["6"])
+    result = run_command(command_line())
+    expect result.exit_code == 0 and result.stdout == afternoon
+    expect result.stderr == """
+      penalty  priority-hours  result
+            0               -  crashed: exit code 1
+            3               -  crashed: exit code 1
+            6           0.000  passed
+
+      The chosen plan, as recomputed:
+      target  start                 end                   airmass         moon deg
+      M81     2027-01-18T06:00:00Z  2027-01-18T12:00:00Z  1.482 to 1.354     67.32
+      No run made a plan that's worth anything, so the standby plan was chosen.
+
+      """
+  })
+}
+
+test "an empty plan is chosen if the standby can't be used, and the report says why" {
+  with_standby(moonlit(), () => {
+    Exec.register("planner", prints(empty), ["6"])
+    result = run_command(command_line())
+    expect result.exit_code == 0 and result.stdout == empty
+    expect result.stderr == """
+      penalty  priority-hours  result
+            0               -  crashed: exit code 1
+            3               -  crashed: exit code 1
+            6           0.000  chosen
+
+      The standby plan can't be used: M45 from 2027-01-18T04:00:00Z is 2.592 deg from the moon at 06:00:00, and needs 20
+
+      The chosen plan observes nothing.
+      The chosen penalty is the largest tried, so the range may be too short.
+
+      """
+  })
+}
+
+test "an empty plan is chosen if the standby is worth nothing too" {
+  with_standby(`{"made":"this afternoon","observations":[]}`, () => {
+    Exec.register("planner", prints(empty))
+    result = run_command(command_line())
+    expect result.exit_code == 0 and result.stdout == empty
+    expect result == run_command(command_line().replace("--standby afternoon.json", ""))
+  })
+}
+
+test "an empty plan still leads a round, which may find one that beats the standby" {
+  with_standby(afternoon, () => {
+    Exec.register("planner", prints(empty), ["6"])
+    Exec.register("planner", prints(modest()), ["4.5"])
+    result = run_command(command_line("--refine 1"))
+    expect result.exit_code == 0 and result.stdout == modest() and started() == "0 3 6 4.5"
   })
 }
 
@@ -134,9 +195,9 @@ test "a standby is held to --max-plan-bytes" {
 }
 
 test "a standby that observes nothing is pointed out" {
-  with_standby(`{"observations":[]}`, () => {
+  with_standby(empty, () => {
     result = run_command(command_line())
-    expect result.exit_code == 0 and result.stdout == `{"observations":[]}`
+    expect result.exit_code == 0 and result.stdout == empty
     expect result.stderr.ends_with("\nThe chosen plan observes nothing.\n{chosen_line}")
   })
 }

@@ -86,6 +86,10 @@ spec fn no_run_passes(night: Night, site: Site) -> Bool {
   every run in ended_runs() { trials.merit(run, night, site) is none }
 }
 
+spec fn is_worth_anything(output: [u8], night: Night, site: Site) -> Bool {
+  trials.plan_merit(output, night, site) is some(score) and score > 0
+}
+
 fn run_trials(options: Options) {
   // What's printed is the best plan of all the runs of a whole search, by this target list and at
   // this site. Only if none of them passes can it be the standby.
@@ -107,6 +111,17 @@ fn run_trials(options: Options) {
   claim before io.write_stdout(printed) {
     any read_night(_) returned listed {
       trials.plan_merit(printed, listed, options.site()) is not none
+    }
+  }
+
+  // Nor does it get one that's worth nothing, while there's a standby that's worth something.
+  claim before io.write_stdout(printed) {
+    any read_night(_) returned listed {
+      options.standby is none
+        or is_worth_anything(printed, listed, options.site())
+        or (Standby.read called and every Standby.read(_, _, _, _) returned standby {
+          if standby is :usable(spare) { not is_worth_anything(spare.output, listed, options.site()) }
+        })
     }
   }
 

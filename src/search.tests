@@ -23,6 +23,7 @@ fn with_tool(scene: fn()) {
 }
 
 fn polaris(hours: Int) -> Text {
+  if hours == 0 { return `{"observations":[]}` }
   plan_text("Polaris", "02:00", "{(2 + hours).zero_pad(2)}:00")
 }
 
@@ -219,6 +220,7 @@ test "if a later round's run can't start, the leader isn't chosen" {
 
 // What a run may do, and the priority-hours that it's worth.
 table Fate | hours: Int? {
+  idle     | 0
   poor     | 1
   fair     | 2
   good     | 3
@@ -229,7 +231,7 @@ table Fate | hours: Int? {
 
 fn Fate.script(self, delay: Duration) -> Script {
   match self {
-    :poor | :fair | :good => prints(polaris(@hours else panic("it passes")), after: delay)
+    :idle | :poor | :fair | :good => prints(polaris(@hours else panic("it passes")), after: delay)
     :rejected => prints(moonlit(), after: delay)
     :crashed => Script { steps: [:sleep(delay), :stdout(polaris(9))], code: 1 }
     :killed => Script { steps: [:stdout(polaris(9)), :sleep(1h)] }
@@ -256,7 +258,7 @@ fn World.model(self, rounds: Int) -> Modeled {
   loop {
     tried = round_of.keys().sorted()
     largest = tried[tried.size - 1]
-    var leader: Int? = none, most = 0, next = List<Int>()
+    var leader: Int? = none, most = -1, next = List<Int>()
     for penalty in tried {
       if @fate(penalty).hours is some(hours) and hours > most {
         leader = penalty
@@ -302,14 +304,16 @@ fn World.register(self, seed: u64) {
   }
 }
 
-// What --standby may name. Those that pass are worth less than any run's plan, or more.
-type Spare = not_given | missing | cut_short | moonlit | meager | splendid
+// What --standby may name. Those that pass are worth nothing, less than a poor run's plan, or more
+// than a good one's.
+type Spare = not_given | missing | cut_short | moonlit | idle | meager | splendid
 
 fn Spare.contents(self) -> Text? {
   match self {
     :not_given | :missing => none
     :cut_short => some(polaris(8)[..40])
     :moonlit => moonlit()
+    :idle => `{"made":"this afternoon","observations":[]}`
     :meager => plan_text("Polaris", "02:00", "02:30")
     :splendid => polaris(8)
   }
@@ -338,22 +342,28 @@ test "a search agrees with the model, whichever run ends first" (
     tried = expected.round_of.keys().sorted()
     expect Exec.calls.map(call => call[1]).sorted() == tried.map(millionths).sorted()
 
+    hours = if expected.leader is some(best) { world.fate(best).hours } else { none }
+    is_spare_read = spare is not :not_given and (hours is none or hours == 0)
+    is_spare_chosen =
+      is_spare_read and (spare is :meager | :splendid or (spare is :idle and hours is none))
+    chosen = if is_spare_chosen { none } else { expected.leader }
+
     rows = verdicts(result)
     for at, penalty in tried {
       expect rows[at].starts_with("{millionths(penalty)} {expected.round_of[penalty]} ")
-      expect rows[at].ends_with(" chosen") == (expected.leader == penalty)
+      expect rows[at].ends_with(" chosen") == (chosen == penalty)
     }
 
     expect rows[tried.size] == expected.last_line
-    expect result.stderr.ends_with("too short.\n") == (expected.leader == tried.last())
+    expect result.stderr.ends_with("too short.\n") == (chosen == tried.last())
+    expect result.stderr.ends_with("so the standby plan was chosen.\n") == is_spare_chosen
+    expect result.stderr.contains("worth anything") == (is_spare_chosen and hours == 0)
     expect result.stderr.contains("standby")
-      == (expected.leader is none and spare is not :not_given)
-    match expected.leader {
-      none if spare is :meager | :splendid =>
-        expect result.exit_code == 0 and spare.contents() == result.stdout
+      == (is_spare_chosen or (is_spare_read and spare is :missing | :cut_short | :moonlit))
+    match hours {
+      _ if is_spare_chosen => expect result.exit_code == 0 and spare.contents() == result.stdout
       none => expect result.exit_code == 1 and result.stdout == ""
-      some(best) =>
-        expect result.exit_code == 0 and result.stdout == polaris(world.fate(best).hours else 0)
+      some(most) => expect result.exit_code == 0 and result.stdout == polaris(most)
     }
   })
 }
@@ -362,7 +372,7 @@ test "more rounds never give a worse plan" (world: World, seed: u64) {
   set_time_limit(120s)
   with_tool(() => {
     world.register(seed)
-    worst_first = ["", polaris(1), polaris(2), polaris(3)]
+    worst_first = ["", polaris(0), polaris(1), polaris(2), polaris(3)]
     ranks = List.filled_by(5, rounds => {
       result = run_command(world.command(rounds, jobs: 1 + rounds))
       worst_first.find(result.stdout) else panic("no run prints another plan")

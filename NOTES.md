@@ -1,12 +1,7 @@
 # Notes
 
 ## Open questions about the spec
-- Should a standby that fails the recheck ever be chosen? The ticket only names a missing file and
-  one that isn't a plan as reasons not to use it. But the spec's limits on airmass and the moon are
-  for any chosen plan, and the afternoon's may be for another night or an older list. So it's
-  rechecked as a run's plan is, and if it fails, it can't be used.
-- Should `--max-plan-bytes` cover the standby? The README promises that no larger plan is printed,
-  and the ticket doesn't lift that. So a larger standby can't be used.
+None.
 
 ## Rules that must always hold
 Those about the chosen plan hold across the runs of all rounds together. Rules 1 and 2 hold for a
@@ -26,7 +21,7 @@ standby that's chosen, too.
    Each gets one run, however many jobs there are and whichever run ends first.
 9. More rounds never give a worse plan from the runs, if each penalty's run comes out the same. They
    may find one that's worth less than the standby, and it's then chosen.
-10. The standby is chosen only when no run of any round made a plan that passes.
+10. The standby is chosen only when no run of any round made a plan that passes with a score over 0.
 11. Giving a standby never changes which penalties are tried.
 
 ## Other rules
@@ -46,13 +41,15 @@ standby that's chosen, too.
   whether another would have had something to try.
 - If the chosen penalty is the largest tried, the report's last line says that the range may be too
   short. It does so even if that's the only penalty, or is `--up-to`.
-- The `--standby` file is read only when the search is over and no run's plan has passed. So a bad
-  one goes unnoticed until it's needed, and a run's empty plan is chosen ahead of it.
-- A standby that passes is printed byte for byte, with exit code 0. It has no row among the runs. The
+- The `--standby` file is read only when the search is over and no run's plan has passed with a score
+  over 0. So a bad one goes unnoticed until it's needed.
+- A run's plan that scores 0 gives way only to a standby that scores more. If both score 0, the
+  report doesn't mention the standby.
+- A standby that's chosen is printed byte for byte, with exit code 0. It has no row among the runs. The
   report shows it as recomputed, like any chosen plan, and ends by saying that it was chosen.
 - A standby can't be used if its file can't be read, is over `--max-plan-bytes`, isn't a plan, or
   fails the recheck for tonight's list and site. One bad observation spoils all of it. The report
-  gives the reason after its table of runs, and the exit code is 1.
+  gives the reason after its table of runs, and before any run's plan that's chosen.
 - No timeout covers reading the standby, so if it's a pipe, the tool waits for its writer.
 - If nothing is chosen, the exit code is 1 even if the report couldn't be written.
 - The target list gives the night, and a plan that observes outside it fails. The sun isn't looked at.
@@ -72,7 +69,8 @@ standby that's chosen, too.
   have the same name. Every time needs its offset from UTC, and is read to the microsecond.
 - A target that's at or below the horizon at an observation's start or end fails, whatever its limit.
 - A plan may list its observations in any order and repeat a target, and every visit counts.
-- An empty plan passes, with a score of 0. If it's chosen, the report says that it observes nothing.
+- An empty plan passes with a score of 0, and can lead a round. If it's chosen, the report says that
+  it observes nothing.
 - The report gives just one fault in a plan: an unknown target or a bad time if there is one, then an
   overlap, and then airmass or the moon. It rounds, so 29.9996 degrees is shown as 30.000 and still
   fails a limit of 30.

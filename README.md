@@ -4,7 +4,7 @@ Finds how much a night planner should penalize targets near the moon. It runs yo
 for each penalty, kills the runs that take too long, and rechecks each plan's airmass and moon
 separation by its own astronomy. Of the plans that pass, it prints the one with the most
 priority-weighted time. It can also run more rounds, to home in on the best penalty, and fall
-back on a standby plan if none passes.
+back on a standby plan if none is worth anything.
 
     stet build -o tmp/moontrials
     tmp/moontrials --targets example/night.json --latitude 31.96 --longitude -111.6 \
@@ -88,15 +88,21 @@ The report shows the runs and the standby's recomputed numbers, and ends with:
 
     No run made a plan that passes, so the standby plan was chosen.
 
+If the best run's plan passes but scores exactly 0, as an empty one does, the standby is chosen if it
+scores more. No row then says "chosen", and the report ends with:
+
+    No run made a plan that's worth anything, so the standby plan was chosen.
+
 **The standby is rechecked like any other plan,** against this run's target list and site, and is
-held to `--max-plan-bytes`. If it fails, or its file is missing or isn't a plan, nothing is chosen and
-the exit code is 1. The report says why:
+held to `--max-plan-bytes`. If it fails, or its file is missing or isn't a plan, it can't be used. A
+run's plan that scores 0 is then still chosen, and with none the exit code is 1. The report says why:
 
     The standby plan can't be used: M45 from 2027-01-18T02:00:00Z is 3.700 deg from the moon at 03:00:00, and needs 30
 
-If any run's plan passes, the standby isn't even read. So more rounds may find a plan that's worth
-less than the standby, and choose it. The standby doesn't make up for a scheduler that can't be
-started. Don't send the output to the standby's own file, since the shell empties that first.
+If any run's plan passes with a score over 0, the standby isn't even read. So more rounds may find a
+plan that's worth less than the standby, and choose it. The standby doesn't make up for a scheduler
+that can't be started. Don't send the output to the standby's own file, since the shell empties that
+first.
 
 ## The target list
 Positions are J2000, in degrees. A larger priority counts for more. Every field here is required,
@@ -148,11 +154,12 @@ Proved:
 - **The recheck's work.** For any plan, the moon is looked at no more than once for each minute of
   the night, plus twice for each observation.
 - **The choice.** Of the runs that pass, in all rounds, the one with the most priority-weighted time
-  is chosen. A tie goes to the smallest penalty. So the order in which runs end doesn't matter, and
-  adding runs never makes the best run's plan worse. No run's plan is credited with more than the
-  whole night at the list's top priority.
+  is chosen, unless the standby is. A tie goes to the smallest penalty. So the order in which runs
+  end doesn't matter, and adding runs never makes the best run's plan worse. No run's plan is
+  credited with more than the whole night at the list's top priority.
 - **The standby.** It's read only once the search is over and no run of any round has made a plan
-  that passes. So it's chosen only then, and has no part in which penalties are tried. What's
+  that passes with a score over 0. So it's chosen only then, and has no part in which penalties are
+  tried. It replaces a run's plan that scores 0 exactly when it can be used and scores more. What's
   printed is just what was read from the `--standby` file.
 - **The outcome.** If the search is over and any plan passes, the tool tries to write one. Given
   valid options, it exits with 0 only if that plan and a report were written. It exits with 1 only

@@ -26,7 +26,7 @@ data Options {
   step: Step,                           // the gap between penalties
   refine: Round = 0,                    // how many more rounds may home in on the best penalty
   up_to: Penalty?,                      // let those rounds go past --to, as far as this
-  standby: cli.File?,                   // a plan to fall back on, if no run makes one that passes
+  standby: cli.File?,                   // a plan to fall back on, if no run's is worth anything
   timeout: Timeout = 5m,                // kill a run that takes longer than this
   jobs: Positive?,                      // how many runs at once, if not one for each CPU
   max_plan_bytes: Positive = 16 << 20,  // kill a run that prints more than this
@@ -90,19 +90,27 @@ spec fn is_worth_anything(output: [u8], night: Night, site: Site) -> Bool {
   trials.plan_merit(output, night, site) is some(score) and score > 0
 }
 
+spec fn no_run_is_worth_anything(night: Night, site: Site) -> Bool {
+  every run in ended_runs() {
+    if trials.merit(run, night, site) is some(score) { score <= 0 }
+  }
+}
+
 fn run_trials(options: Options) {
   // What's printed is the best plan of all the runs of a whole search, by this target list and at
-  // this site. Only if none of them passes can it be the standby.
+  // this site. It can only be the standby if none of them passes, or if it's worth something and
+  // none of them is.
   claim never uses Stdout except [io.write_stdout]
   claim before io.write_stdout(printed) {
     any read_night(_) returned listed {
       any Search.run(_, _, _, _, _) returned found {
-        match found.comparison.winner {
-          some(best) => printed == best.passed.output
-            and trials.is_best(best, ended_runs(), listed, options.site())
-          none => no_run_passes(listed, options.site())
-            and any Standby.read(_, _, _, _) returned :usable(spare) { printed == spare.output }
-        }
+        (found.comparison.winner is some(best)
+            and printed == best.passed.output
+            and trials.is_best(best, ended_runs(), listed, options.site()))
+          or (no_run_is_worth_anything(listed, options.site())
+            and (no_run_passes(listed, options.site())
+              or is_worth_anything(printed, listed, options.site()))
+            and any Standby.read(_, _, _, _) returned :usable(spare) { printed == spare.output })
       }
     }
   }
@@ -119,9 +127,12 @@ fn run_trials(options: Options) {
     any read_night(_) returned listed {
       options.standby is none
         or is_worth_anything(printed, listed, options.site())
-        or (Standby.read called and every Standby.read(_, _, _, _) returned standby {
-          if standby is :usable(spare) { not is_worth_anything(spare.output, listed, options.site()) }
-        })
+        or (Standby.read called
+          and every Standby.read(_, _, _, _) returned standby {
+            if standby is :usable(spare) {
+              not is_worth_anything(spare.output, listed, options.site())
+            }
+          })
     }
   }
 
@@ -135,10 +146,10 @@ fn run_trials(options: Options) {
       and identical(judged_by, listed)
   }
 
-  // It isn't even read until the search is over and no run has passed, so it can't sway the search.
+  // It isn't even read until the search has ended with nothing of worth, so it can't sway it.
   claim never uses files except [check_shareable, read_night, runs.start, Standby.read]
   claim before Standby.read(_, _, judged_by, place) {
-    Search.run returned _ and no_run_passes(judged_by, place)
+    Search.run returned _ and no_run_is_worth_anything(judged_by, place)
   }
 
   // The search is the one that was asked for, and its leaders are judged as the printed plan is.
@@ -224,17 +235,15 @@ fn run_trials(options: Options) {
     fail Problem.bad_setup("can't start {name} for penalty {penalty_text(e.penalty)}: {e.reason}")
   }
 
-  var account = report.text(outcome, shows_rounds: options.refine > 0)
-  var choice = outcome.comparison.winner?.passed
-  if choice is none and options.standby is some(file) {
-    standby = Standby.read(file.path(), options.max_plan_bytes, night, site)
-    account.add(report.standby_text(standby))
-    if standby is :usable(passed) { choice = passed }
+  winner = outcome.comparison.winner
+  var fallback: Standby? = none
+  if standby.is_needed(winner) and options.standby is some(file) {
+    fallback = Standby.read(file.path(), options.max_plan_bytes, night, site)
   }
 
-  reported = Stderr.write(account)
+  reported = Stderr.write(report.text(outcome, shows_rounds: options.refine > 0, standby: fallback))
 
-  chosen = choice else fail Problem.no_plan
+  chosen = fallback?.plan_in_place_of(winner) else winner?.passed else fail Problem.no_plan
   io.write_stdout(chosen.output) catch e { fail Problem.output_lost("plan", "{e}") }
 
   // Only the report shows that some runs were killed, so losing it isn't a success.

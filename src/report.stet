@@ -3,21 +3,36 @@ import printf
 import time
 import unicode
 import ./night { Priority }
-import ./penalties { penalty_text }
+import ./penalties { Penalty, penalty_text }
 import ./plan { Score }
 import ./recheck { Fault, Measured, Rejection }
 import ./runs { Failure }
 import ./search { Outcome }
 import ./standby { Flaw, Standby }
-import ./trials { Comparison, Passed, Trial }
+import ./trials { Passed, Trial }
 
-// All text from a scheduler goes through format_table, which replaces its control characters.
-pub fn text(outcome: Outcome, shows_rounds: Bool) -> Text {
+// There's a `standby` only if it was needed. All text from a scheduler goes through format_table,
+// which replaces its control characters.
+pub fn text(outcome: Outcome, shows_rounds: Bool, standby: Standby? = none) -> Text {
   comparison = outcome.comparison
-  var report = trials_table(comparison, shows_rounds)
+  spare = standby?.plan_in_place_of(comparison.winner)
+  chosen_penalty = if spare is none { comparison.winner?.penalty } else { none }
+  var report = trials_table(comparison.trials, chosen_penalty, shows_rounds)
   if shows_rounds {
     prospect = if outcome.has_more { "more rounds may help" } else { "nothing left to try" }
     report.add("Search ended after round {outcome.last_round}: {prospect}.\n")
+  }
+
+  if spare is some(passed) {
+    lacking = if comparison.winner is none { "that passes" } else { "that's worth anything" }
+    report.add("\n{chosen_text(passed)}")
+    report.add("No run made a plan {lacking}, so the standby plan was chosen.\n")
+    return report
+  }
+
+  if standby is some(:unusable(flaw)) {
+    reason = printf.replace_control_chars(flaw_text(flaw))
+    report.add("\nThe standby plan can't be used: {reason}\n")
   }
 
   if comparison.winner is some(winner) { report.add("\n{chosen_text(winner.passed)}") }
@@ -26,16 +41,6 @@ pub fn text(outcome: Outcome, shows_rounds: Bool) -> Text {
   }
 
   report
-}
-
-// This ends the report, if the standby was needed.
-pub fn standby_text(standby: Standby) -> Text {
-  match standby {
-    :usable(passed) =>
-      "\n{chosen_text(passed)}No run made a plan that passes, so the standby plan was chosen.\n"
-    :unusable(flaw) =>
-      "\nThe standby plan can't be used: {printf.replace_control_chars(flaw_text(flaw))}\n"
-  }
 }
 
 fn flaw_text(flaw: Flaw) -> Text {
@@ -47,11 +52,11 @@ fn flaw_text(flaw: Flaw) -> Text {
   }
 }
 
-fn trials_table(comparison: Comparison, shows_rounds: Bool) -> Text {
+fn trials_table(tried: [Trial], chosen_penalty: Penalty?, shows_rounds: Bool) -> Text {
   var rows: List<List<Text>> = [["penalty", "priority-hours", "result"]]
   if shows_rounds { rows[0].insert(1, "round") }
-  for trial in comparison.trials {
-    var row = trial_row(trial, is_chosen: comparison.winner?.penalty == trial.penalty)
+  for trial in tried {
+    var row = trial_row(trial, is_chosen: chosen_penalty == trial.penalty)
     if shows_rounds { row.insert(1, "{trial.round}") }
     rows.push(row)
   }

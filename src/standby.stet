@@ -1,10 +1,10 @@
-// The plan to fall back on, if no run makes one that passes.
+// The plan to fall back on, if no run makes one that's worth anything.
 import io
 import json
 import ./earth { Site }
 import ./night { Night }
 import ./recheck { Rejection }
-import ./trials { Passed, plan_merit }
+import ./trials { Passed, Winner, plan_merit }
 
 pub type Standby = usable(Passed) | unusable(Flaw)
 
@@ -22,7 +22,9 @@ pub fn Standby.read(path: Path, max_bytes: Int, night: Night, site: Site) -> Sta
   claim (result is :usable(_))
     == any io.read(_, _) returned source { plan_merit(source, night, site) is not none }
   claim if result is :usable(passed) {
-    any io.read(_, _) returned source { passed.output == source }
+    any io.read(_, _) returned source {
+      passed.output == source and plan_merit(source, night, site) == passed.score
+    }
   }
 
   source = io.read(path, max_bytes) catch e {
@@ -37,4 +39,15 @@ pub fn Standby.read(path: Path, max_bytes: Int, night: Night, site: Site) -> Sta
   }
 
   :usable(passed)
+}
+
+pub fn is_needed(winner: Winner?) -> Bool {
+  best = winner else return true
+  best.passed.score <= 0
+}
+
+// Returns the standby's plan, if that's the one to choose. A tie at 0 goes to the run.
+pub fn Standby.plan_in_place_of(self, winner: Winner?) -> read Passed? {
+  :usable(spare) = self else return none
+  if winner is none or (is_needed(winner) and spare.score > 0) { spare } else { none }
 }

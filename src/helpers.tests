@@ -41,6 +41,17 @@ pub fn plan_text(target: Str, start: Str, end: Str) -> Text {
   json.encode(Plan { observations: [observe(target, start, end)] })
 }
 
+// A target list with these times and targets.
+pub fn list_text(start: Str, end: Str, targets: [Text]) -> Text {
+  "\{\"start\": \"{start}\", \"end\": \"{end}\", \"targets\": [{targets.join(", ")}]}"
+}
+
+// By default it's where Polaris is, and so passes at any time of a northern night.
+pub fn target_text(name: Str, priority: Str = "1", ra: F64 = 37.95, dec: F64 = 89.26) -> Text {
+  "\{\"name\": \"{name}\", \"ra_deg\": {ra}, \"dec_deg\": {dec}, \"priority\": {priority},"
+    + ` "airmass_limit": 3, "min_moon_deg": 30}`
+}
+
 pub fn prints(plan: Str, after: Duration = 0s) -> Script {
   Script { steps: [:sleep(after), :stdout(plan)] }
 }

@@ -40,6 +40,13 @@ pub fn unit_vector(longitude: F64, latitude: F64) -> Vector {
   vec3(above.x * around.x, above.x * around.y, above.y)
 }
 
+// Returns the unit vector at these degrees along and above the ecliptic, `t` centuries after J2000.
+pub fn from_ecliptic(t: F64, longitude: F64, latitude: F64) -> Vector {
+  obliquity = polynomial(t, [23.4392911, -0.0130042])
+  tilt = Quat.from_rotation_vector(vec3(obliquity.to_radians(), 0.0, 0.0))
+  tilt.rotate(unit_vector(longitude, latitude))
+}
+
 pub fn degrees_between(a: Vector, b: Vector) -> F64 { space.angle_between(a, b).to_degrees() }
 
 // Returns Greenwich mean sidereal time in degrees, with its whole turns left in (Meeus 12.4).

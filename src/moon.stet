@@ -1,6 +1,4 @@
 // Where the moon is, to about 0.003 degrees, by chapter 47 of Meeus's Astronomical Algorithms.
-import vectors { vec3 }
-import extra/space { Quat }
 import ./earth { Vector, polynomial }
 
 // The angles that the moon's motion depends on, in degrees.
@@ -72,9 +70,7 @@ fn ecliptic_position(t: F64) -> EclipticPosition {
 pub fn position(at: Moment) -> Vector {
   t = earth.centuries(at)
   moon = ecliptic_position(t)
-  obliquity = polynomial(t, [23.4392911, -0.0130042])
-  tilt = Quat.from_rotation_vector(vec3(obliquity.to_radians(), 0.0, 0.0))
-  tilt.rotate(earth.unit_vector(moon.longitude, moon.latitude)) * moon.distance
+  earth.from_ecliptic(t, moon.longitude, moon.latitude) * moon.distance
 }
 
 // Table 47.A, in millionths of a degree.

@@ -1,6 +1,7 @@
 // How a target looks from a site: the numbers that a plan is rechecked by.
 import ./earth { Latitude, Site, Vector }
 import ./moon
+import ./sun
 
 pub type RightAscension = F64 where 0.0 <= it <= 360.0, "has to be from 0 to 360 degrees"
 
@@ -22,4 +23,9 @@ pub fn airmass(site: Site, star: Star, at: Moment) -> F64? {
 // degree from where it is for the Earth's center.
 pub fn moon_separation(site: Site, star: Star, at: Moment) -> F64 {
   earth.degrees_between(star.direction(at), moon.position(at) - site.position(at))
+}
+
+// Returns the degrees from the horizon up to the sun's center, with no refraction.
+pub fn sun_altitude(site: Site, at: Moment) -> F64 {
+  90.0 - earth.degrees_between(site.zenith(at), sun.position(at) - site.position(at))
 }

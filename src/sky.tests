@@ -57,6 +57,22 @@ test "the moon covers the sun in a total eclipse, but not from the other side of
   expect airmass(site, sun, at) is some(found) and is_near(found, expected, within: 0.001)
 }
 
+test "the sun is in its place and at its altitude in a total eclipse" {
+  eclipse = each(Eclipse.all)
+  at = utc(eclipse.at)
+  expect earth.degrees_between(sun.position(at), earth.unit_vector(eclipse.ra, eclipse.dec)) < 0.01
+
+  site = Site { latitude: eclipse.latitude, longitude: eclipse.longitude }
+  expect is_near(sun_altitude(site, at), eclipse.altitude, within: 0.05)
+
+  antipode = Site { latitude: -site.latitude, longitude: site.longitude + 180.0 }
+  expect is_near(sun_altitude(antipode, at), -eclipse.altitude, within: 0.06)
+}
+
+test "the sun always has an altitude" (site: Site, at: Moment) {
+  expect -90.0 <= sun_altitude(site, at) <= 90.0
+}
+
 test "a separation is always an angle" (site: Site, star: Star, at: Moment) {
   expect 0.0 <= moon_separation(site, star, at) <= 180.0
 }

@@ -34,6 +34,7 @@ spec fn is_allowed(observation: Observation, night: Night, site: Site) -> Bool {
     and is_high_enough(target, site, observation.start)
     and is_high_enough(target, site, observation.end)
     and stays_clear_of_moon(target, site, observation.start, observation.end)
+    and stays_dark(site, observation.start, observation.end)
 }
 
 spec fn is_high_enough(target: Target, site: Site, at: Moment) -> Bool {
@@ -49,6 +50,14 @@ spec fn stays_clear_of_moon(target: Target, site: Site, start: Moment, end: Mome
 spec fn is_clear_of_moon(target: Target, site: Site, at: Moment) -> Bool {
   sky.moon_separation(site, target.star(), at) >= target.min_moon_deg
 }
+
+spec fn stays_dark(site: Site, start: Moment, end: Moment) -> Bool {
+  is_dark(site, end)
+    and every minute in 0..=(end - start) / 1m { is_dark(site, start + minute * 1m) }
+}
+
+// Twilight counts as dark.
+spec fn is_dark(site: Site, at: Moment) -> Bool { sky.sun_altitude(site, at) <= 0.0 }
 
 // Fails with the first fault that it finds.
 pub fn recheck(plan: Plan, night: Night, site: Site) -> List<Measured> fails Rejection {

@@ -1,11 +1,12 @@
 # Notes
 
 ## Open questions about the spec
-None.
+- Is "any whole minute after" an observation's start counted from that start, or by the clock? It's
+  counted from the start, as for the moon. So one from 04:00:20 is looked at next at 04:01:20.
 
 ## Rules that must always hold
-Those about the chosen plan hold across the runs of all rounds together. Rules 1 and 2 hold for a
-standby that's chosen, too.
+Those about the chosen plan hold across the runs of all rounds together. Rules 1, 2 and 12 hold
+for a standby that's chosen, too.
 1. In the chosen plan, every target's recomputed airmass is below its limit, at both the start and
    the end of its observation.
 2. In the chosen plan, every observation is at least the required angle from the moon, at its start,
@@ -23,6 +24,8 @@ standby that's chosen, too.
    may find one that's worth less than the standby, and it's then chosen.
 10. The standby is chosen only when no run of any round made a plan that passes with a score over 0.
 11. Giving a standby never changes which penalties are tried.
+12. In the chosen plan, the sun's center isn't above the horizon at an observation's start, at any
+    whole minute after that or at its end.
 
 ## Other rules
 - Round 0's penalties are `--from`, and each `--step` after it up to and including `--to`. They may
@@ -52,7 +55,7 @@ standby that's chosen, too.
   gives the reason after its table of runs, and before any run's plan that's chosen.
 - No timeout covers reading the standby, so if it's a pipe, the tool waits for its writer.
 - If nothing is chosen, the exit code is 1 even if the report couldn't be written.
-- The target list gives the night, and a plan that observes outside it fails. The sun isn't looked at.
+- The target list gives the night, and a plan that observes outside it fails.
 - Observations can't overlap, since there's one telescope.
 - A larger priority counts for more.
 - The moon counts even when it has set.
@@ -72,8 +75,9 @@ standby that's chosen, too.
 - An empty plan passes with a score of 0, and can lead a round. If it's chosen, the report says that
   it observes nothing.
 - The report gives just one fault in a plan: an unknown target or a bad time if there is one, then an
-  overlap, and then airmass or the moon. It rounds, so 29.9996 degrees is shown as 30.000 and still
-  fails a limit of 30.
+  overlap, and then the first observation with a fault in the sky. Of those, its airmass comes first,
+  then the moon, and then its earliest look in daylight. The report rounds, so 29.9996 degrees is
+  shown as 30.000 and still fails a limit of 30.
 - For a run that failed or printed no plan, the report adds the last line of its standard error. The
   rest of that stream is dropped.
 - A plan has to be strict JSON, so a bare NaN or Infinity spoils it, even in a field that isn't read.

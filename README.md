@@ -125,12 +125,19 @@ which aren't read.
 
 A plan passes if each observation
 - is of a listed target, lies within the night, has some length and overlaps no other,
-- has an airmass below the target's limit at both its start and its end, and
-- is at least `min_moon_deg` from the moon at its start, at each minute after that and at its end.
+- has an airmass below the target's limit at both its start and its end,
+- is at least `min_moon_deg` from the moon at its start, at each minute after that and at its end, and
+- isn't in daylight at any of those moments. That's when the sun's center is above the horizon, with
+  no refraction, so twilight is allowed.
 
 Airmass is the secant of the zenith angle, with no refraction. Separation is to the moon's center,
 as seen from the site. Positions should be good to about 0.02 degrees for present-day dates, and no
-tolerance is given, so have your scheduler keep a small margin.
+tolerance is given, so have your scheduler keep a small margin. That goes for the sun too, and is a
+few seconds of a sunrise at middle latitudes, but minutes or more near the poles.
+
+**The tool can't know that a longitude is wrong.** It only catches daylight, so a plan for the wrong
+site still passes if it's dark there. With `--longitude 111.6`, the first example rejects four plans
+and chooses the fifth, whose one observation is after sunset at that longitude.
 
 ## What's proved, and what's tested
 Proved:
@@ -149,7 +156,7 @@ Proved:
 - **Stopping a run.** Before a run's time is up, the tool's own code stops it only if it prints too
   much, or if another can't be started. It can be stopped in other ways too (see below).
 - **The recheck.** A finished run's plan, or a standby that's needed, passes exactly when it can be
-  read and meets the three conditions under "The scheduler". It's judged by your site, and by the
+  read and meets the conditions under "The scheduler". It's judged by your site, and by the
   `--targets` file as it was when the tool started. Only a plan that passes is printed.
 - **The recheck's work.** For any plan, the moon is looked at no more than once for each minute of
   the night, plus twice for each observation.
@@ -166,8 +173,8 @@ Proved:
   if no run's plan passes and there's no standby that can be used.
 
 Where the proofs stop:
-- They take the recomputed airmass and moon separation as given. They say nothing of the moon
-  between one minute's look and the next, or of the airmass between an observation's two ends.
+- They take the recomputed airmass, moon separation and sun's altitude as given. They say nothing of
+  the sky between one minute's look and the next, or of the airmass between an observation's two ends.
 - They take the word of Stet's libraries for what the command line, the files and the JSON say, and
   for what each process printed and how it ended.
 - Those libraries also stop runs. **A run's plan is lost, even if it's good and in time,** if the
@@ -182,7 +189,9 @@ exits once. Otherwise the tool panics, and prints no plan.
 
 Only tested:
 - The astronomy, against Meeus's worked examples, two total eclipses, and the example scheduler's
-  different formulas at 100 random sites.
+  different formulas at 100 random sites. The sun is within 0.01 degrees at those eclipses and at
+  2024's equinoxes and solstices, and within 0.02 of another formula at 300 dawns and dusks from 2000
+  to 2050. It hasn't been compared with a full ephemeris.
 - That between two looks the moon comes under 0.008 degrees closer than was seen.
 - That a run really is killed, with all that it started, at its time limit, when it prints too much
   or when the tool is stopped. These are tried on real processes, and the first two in simulation.

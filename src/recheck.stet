@@ -4,9 +4,10 @@ import ./night { Night, Target }
 import ./plan { Observation, Plan, booked_micros, fit_in_the_time, is_one_at_a_time }
 import ./sky
 
-// The moon moves at most half an arcminute from the nearest of these looks. For a target outside
-// its disk, the separation then can't dip 0.0002 degrees below the least that was seen.
-const moon_interval = 1m
+// How often the sky is looked at during an observation. The moon moves at most half an arcminute
+// from the nearest look. For a target outside its disk, the separation then can't dip 0.0002
+// degrees below the least that was seen.
+const look_interval = 1m
 
 pub type Fault =
   | unknown_target
@@ -15,6 +16,7 @@ pub type Fault =
   | below_horizon(at: Moment)
   | high_airmass(at: Moment, airmass: F64, limit: F64)
   | near_moon(at: Moment, degrees: F64, required: F64)
+  | daylight(at: Moment)
   | overlaps(other: Text)
 
 pub data Rejection { observation: Observation, fault: Fault }
@@ -106,12 +108,15 @@ fn measure(observation: Observation, night: Night, site: Site) -> Measured {
   claim sky.moon_separation.calls.size <= (observation.end - observation.start) / 1m + 2
 
   target = night.targets[observation.target]
-  Measured {
+  measured = Measured {
     observation,
     start_airmass: checked_airmass(target, site, observation.start),
     end_airmass: checked_airmass(target, site, observation.end),
     moon_deg: least_separation(target, site, observation.start, observation.end),
   }
+
+  check_stays_dark(site, observation.start, observation.end)
+  measured
 }
 
 fn checked_airmass(target: Target, site: Site, at: Moment) -> F64 {
@@ -127,8 +132,8 @@ fn least_separation(target: Target, site: Site, start: Moment, end: Moment) -> F
   claim sky.moon_separation.calls.size <= (end - start) / 1m + 2
 
   var least = checked_separation(target, site, end)
-  for step in 0..=(end - start) / moon_interval {
-    least = min(least, checked_separation(target, site, start + step * moon_interval))
+  for step in 0..=(end - start) / look_interval {
+    least = min(least, checked_separation(target, site, start + step * look_interval))
   }
 
   least
@@ -138,4 +143,18 @@ fn checked_separation(target: Target, site: Site, at: Moment) -> F64 {
   degrees = sky.moon_separation(site, target.star(), at)
   if degrees >= target.min_moon_deg { return degrees }
   fail Fault.near_moon(at, degrees, target.min_moon_deg)
+}
+
+// The ends aren't enough, since a whole day may lie between them.
+fn check_stays_dark(site: Site, start: Moment, end: Moment) {
+  require start < end
+  claim succeeds == stays_dark(site, start, end)
+
+  for step in 0..=(end - start) / look_interval { check_dark(site, start + step * look_interval) }
+  check_dark(site, end)
+}
+
+fn check_dark(site: Site, at: Moment) {
+  if sky.sun_altitude(site, at) <= 0.0 { return }
+  fail Fault.daylight(at)
 }

@@ -120,3 +120,15 @@ test "a plan gets no credit for time that can't be observed" {
   expect fault_in([observe("M81", "05:59", "07:00"), observe("M42", "04:00", "06:00")])
     == :overlaps("M42")
 }
+
+// The sun's center sets at 00:42:15 and rises at 14:30:44.
+test "the sun counts at the start, and at an end that isn't a whole minute after it" {
+  var night = Night { ..tonight(), start: tonight_at("00:00"), end: tonight_at("15:00") }
+  night.targets["M81"].airmass_limit = 9.0
+  expect fault_in([observe("M81", "00:43", "14:30")], night) is none
+  expect fault_in([observe("M81", "00:42", "14:30")], night) == :daylight(tonight_at("00:42"))
+
+  end = tonight_at("14:30") + 55s
+  late = Observation { target: "M81", start: tonight_at("14:00"), end }
+  expect fault_in([late], night) == :daylight(end)
+}

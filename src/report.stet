@@ -101,6 +101,7 @@ fn fault_text(fault: Fault) -> Text {
       "has airmass {airmass.to_fixed(4)} at {clock(at)}, and needs under {limit}"
     :near_moon(at, degrees, required) =>
       "is {degrees.to_fixed(3)} deg from the moon at {clock(at)}, and needs {required}"
+    :daylight(at) => "is in daylight at {clock(at)}"
     :overlaps(other) => "overlaps an observation of {other}"
   }
 }

@@ -5,31 +5,21 @@ import json
 import os
 import random
 import subprocess
-from datetime import datetime, timedelta, timezone
-from math import acos, asin, atan2, cos, degrees, radians, sin
+from datetime import timedelta
+from math import acos, cos, degrees, radians, sin
 from pathlib import Path
 
-J2000 = datetime(2000, 1, 1, 12, tzinfo=timezone.utc)
-
-
-def sun(days):
-    """Returns its right ascension and declination, in radians."""
-    anomaly = radians(357.528 + 0.9856003 * days)
-    along = radians(280.460 + 0.9856474 * days + 1.915 * sin(anomaly) + 0.020 * sin(2 * anomaly))
-    tilt = radians(23.439 - 0.0000004 * days)
-    return atan2(cos(tilt) * sin(along), cos(along)), asin(sin(tilt) * sin(along))
-
+from almanac import J2000, sidereal_degrees, sun
 
 rng = random.Random(1)
 for _ in range(300):
     when = J2000 + timedelta(seconds=rng.randrange(50 * 365 * 86400))
-    days = (when - J2000) / timedelta(days=1)
-    ra, dec = sun(days)
+    ra, dec = sun(when)
     latitude, altitude = radians(rng.uniform(-66, 66)), radians(rng.choice([-0.02, 0.02]))
     is_dusk = rng.choice([False, True])
     from_noon = acos((sin(altitude) - sin(latitude) * sin(dec)) / (cos(latitude) * cos(dec)))
     overhead = degrees(ra + (from_noon if is_dusk else -from_noon)) % 360
-    longitude = (overhead - 280.4606 - 360.98564737 * days + 180) % 360 - 180
+    longitude = (overhead - sidereal_degrees(when) + 180) % 360 - 180
 
     # The rest of the observation is on the dark side of that moment.
     length = timedelta(seconds=rng.randint(1, 600))

@@ -9,6 +9,8 @@ import subprocess
 from datetime import datetime, timedelta, timezone
 from pathlib import Path
 
+from almanac import sun_altitude
+
 EXAMPLE = Path(__file__).resolve().parent.parent / "example"
 look = runpy.run_path(str(EXAMPLE / "scheduler.py"))["look"]
 
@@ -40,11 +42,19 @@ Path("plan.json").write_bytes(subprocess.check_output([scheduler[0], *site_and_l
 rows = trials(*site_and_list, 3, "--standby=plan.json", *scheduler)
 assert " ".join(rows[-1]) == "No run made a plan that passes, so the standby plan was chosen.", rows
 
+# With the longitude's sign wrong, only the last plan is all in the dark, at that longitude.
+rows = trials(EXAMPLE / "night.json", 31.96, 111.6, 12, *scheduler)
+daylight = "rejected: M31 from 2027-01-18T05:00:00Z is in daylight at 05:00:00"
+assert [" ".join(row[2:]) for row in rows[1:6]] == [daylight] * 4 + ["chosen"], rows
+assert rows[9][:3] == ["NGC", "2403", "2027-01-18T12:00:00Z"], rows
+
 rng = random.Random(1)
 minute = timedelta(minutes=1)
 for _ in range(100):
     site = rng.uniform(-90, 90), rng.uniform(-180, 180)
     dusk = datetime(2020, 1, 1, tzinfo=timezone.utc) + rng.randrange(10_000_000) * minute
+    while any(sun_altitude(*site, dusk + n * minute) > -0.1 for n in range(0, 600, 5)):
+        dusk += 1500 * minute  # A day and an hour, to get through a polar summer.
     targets, observations, expected = [], [], []
     while len(targets) < 20:
         target = {"name": f"T{len(targets)}", "ra_deg": rng.uniform(0, 360),

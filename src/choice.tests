@@ -63,3 +63,12 @@ test "twilight is allowed, but daylight isn't, even between two dark ends" {
     "3 1.000 passed",
   ]
 }
+
+test "a computed priority is rounded to six places, and scores are then compared exactly" {
+  priorities: List<Str> = ["0.666666", "0.6666666666666666", "0.666667", "0.6666674"]
+  plans = priorities.map(name => plan_text(name, "02:00", "05:00"))
+  targets = priorities.map(priority => target_text(name: priority, priority: priority))
+  list = list_text("2027-01-18T02:00:00Z", "2027-01-18T12:00:00Z", targets)
+  result = choose("--latitude 31.96 --longitude -111.6", list, plans)
+  expect result.exit_code == 0 and result.stdout == plans[1]
+}

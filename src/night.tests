@@ -39,6 +39,44 @@ test "a bad value is refused, and its field is named" {
   expect complaint(listing(m42.replace(good, bad))).contains("targets[0].{field}")
 }
 
+// Returns the priority in millionths, or why it's refused.
+fn priority_read_from(number: Str) -> Text {
+  night = Night.parse(listing(m42.replace("2.5", number))) catch e {
+    return "{e}".trim_prefix(`"targets[0].priority": `)
+  }
+
+  "{night.targets["M42"].priority.units}"
+}
+
+type Millionths = Int where it >= 0
+type Digit = Int where 0 <= it <= 9
+type Shift = Int where -30 <= it <= 30
+
+// Writes a JSON number with these digits, whose point is `shift` places from where it belongs.
+fn spelled(digits: Str, places: Int, shift: Shift) -> Text {
+  padded = "0".repeat(40) + digits + "0".repeat(max(shift - places, 0))
+  point = 40 + digits.size - places + shift
+  whole = padded[..point]
+  fraction = if point < padded.size { ".{padded[point..]}" } else { "" }
+  exponent = if shift == 0 { "" } else { "e{-shift}" }
+  "{whole[min(whole.bytes.skip(0, "0"), point - 1)..]}{fraction}{exponent}"
+}
+
+test "any number is read as the nearest millionth, unless it's negative or too large" (
+  millionths: Millionths,
+  further: List<Digit>,
+  shift: Shift,
+) {
+  beyond = each("", "4".pad_end(25, '9'), "5") + further.map(digit => "{digit}").join("")
+  number = spelled("{millionths}{beyond}", places: 6 + beyond.size, shift: shift)
+  nearest = if beyond < "5" { some(millionths) } else { millionths.checked_add(1) }
+  expect priority_read_from(number)
+    == if nearest is some(units) { "{units}" } else { "is out of range" }
+
+  is_zero = millionths == 0 and beyond.bytes.all(digit => digit == '0')
+  expect priority_read_from("-{number}") == if is_zero { "0" } else { "can't be negative" }
+}
+
 test "a name can't have two sets of limits" {
   expect complaint(listing("{m42}, {m42}")) == "the target M42 is listed twice"
 }

@@ -66,8 +66,10 @@ for a standby that's chosen, too.
 - A run that ends by itself before it's killed counts, even if it's late. Runs are killed in turn, at
   a millisecond or two each, and none is while the tool is suspended, as by Ctrl-Z.
 - The scheduler's own airmass and moon numbers are ignored, right or wrong.
-- Penalties and priorities have at most six decimal places, and more are refused. Scores are
-  compared exactly, so two that look alike in the report may not be a tie.
+- Penalties have at most six decimal places, and more are refused.
+- A priority is rounded to six places from the digits that are written, with halves going up. So one
+  under 0.0000005 is worth nothing, and one that's negative is refused even if it would round to 0.
+- Scores are compared exactly, so two that look alike in the report may not be a tie.
 - A priority can be 0 but not negative, an airmass limit has to be over 1, and no two targets can
   have the same name. Every time needs its offset from UTC, and is read to the microsecond.
 - A target that's at or below the horizon at an observation's start or end fails, whatever its limit.

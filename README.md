@@ -105,8 +105,9 @@ that can't be started. Don't send the output to the standby's own file, since th
 first.
 
 ## The target list
-Positions are J2000, in degrees. A larger priority counts for more. Every field here is required,
-and you can add others for your scheduler.
+Positions are J2000, in degrees. A larger priority counts for more, and each is rounded to six
+decimal places, with halves going up. Every field here is required, and you can add others for your
+scheduler.
 
     {"start": "2027-01-17T19:00:00-07:00", "end": "2027-01-18T06:00:00-07:00", "targets": [
       {"name": "M42", "ra_deg": 83.82, "dec_deg": -5.39, "priority": 3,
@@ -201,4 +202,5 @@ Only tested:
 - That all the `--jobs` are used, and the defaults of 5 minutes and 16 MiB.
 - Filling in the scheduler's arguments, and its folder, environment and input.
 - That a pipe, or one of the tool's own streams by its usual name, is refused as `{targets}`.
-- Reading the options and the JSON, what the report says, and the exit codes 2 and 3.
+- Reading the options and the JSON, rounding priorities, what the report says, and the exit codes 2
+  and 3.

@@ -29,7 +29,7 @@ test "a bad value is refused, and its field is named" {
     ("83.82", "361", "ra_deg"),
     ("-5.39", "-91", "dec_deg"),
     ("2.5", "-1", "priority"),
-    ("2.5", "0.1234567", "priority"),
+    ("2.5", "-0.0000001", "priority"),
     (": 2,", ": 1,", "airmass_limit"),
     (": 2,", `: "Infinity",`, "airmass_limit"),
     (": 30", ": 181", "min_moon_deg"),
@@ -46,6 +46,28 @@ fn priority_read_from(number: Str) -> Text {
   }
 
   "{night.targets["M42"].priority.units}"
+}
+
+test "priorities at the edges" {
+  (number, expected) = each(
+    ("0.3333333333333333", "333333"),
+    ("0.9999995", "1000000"),
+    ("5e-07", "1"),
+    ("5e-324", "0"),
+    ("1e-99999999999999999999", "0"),
+    ("0e99999999999999999999", "0"),
+    ("-0.0", "0"),
+    ("1E+2", "100000000"),
+    (`"2.5"`, "2500000"),
+    ("9223372036854.7758074", "9223372036854775807"),
+    ("9223372036854.7758075", "is out of range"),
+    ("1e99999999999999999999", "is out of range"),
+    ("-5e-324", "can't be negative"),
+    (`"NaN"`, "must be a number"),
+    (`"+1"`, "must be a number"),
+    ("true", "must be a number"),
+  )
+  expect priority_read_from(number) == expected
 }
 
 type Millionths = Int where it >= 0

@@ -1,4 +1,5 @@
-import ./night { Priority, Target }
+import ./night { Target }
+import ./priorities { Priority }
 
 fn observe(target: Str, from_minute: Int, minutes: Int) -> Observation {
   start = Moment.epoch() + from_minute * 1m

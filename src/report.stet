@@ -2,9 +2,9 @@
 import printf
 import time
 import unicode
-import ./night { Priority }
 import ./penalties { Penalty, penalty_text }
 import ./plan { Score }
+import ./priorities { Priority }
 import ./recheck { Fault, Measured, Rejection }
 import ./runs { Failure }
 import ./search { Outcome }

@@ -1,9 +1,10 @@
 // Judges each run, and chooses among them.
 import json
 import ./earth { Site }
-import ./night { Night, Priority }
+import ./night { Night }
 import ./penalties { Penalty }
 import ./plan { Plan, Score, weighted_time }
+import ./priorities { Priority }
 import ./recheck { Measured, Rejection, is_sound }
 import ./runs { Failure, Run }
 

@@ -86,6 +86,15 @@ test "a scheduler that can't start ends the search" {
   }
 }
 
+test "a run that can't start is tried again once another ends, and then has its whole timeout" {
+  began = Clock.monotonic()
+  Exec.register_once("scheduler", Script { runnable: false }, ["1"])
+  runs = play(List.filled(3, Script { steps: [:stdout("hi"), :sleep(50s)] }))
+  expect runs.size == 3 and runs.all(run => run.ending == finished("hi"))
+  expect Exec.calls.map(call => call[1]) == ["0", "1", "1", "2"]
+  expect 100s <= Clock.monotonic() - began < 101s
+}
+
 type Jobs = Int where 1 <= it <= 4
 
 table Pace | time: Duration {

@@ -72,6 +72,12 @@ pub fn run_all(batch: Batch, limits: Limits, command_for: fn(Penalty) -> Command
     exec.start returned :not_runnable or exec.start returned :failed(_)
   }
 
+  // A start that's refused only ends the search if no run is going. One that timed out, was
+  // canceled or broke may have run, so it can't be tried again.
+  claim if fails {
+    running() == 0 or last exec.start returned :failed(:busy | :canceled | :other)
+  }
+
   // A run is only started while there's room for it.
   claim before exec.start(_, _) { running() < limits.jobs }
 
@@ -138,7 +144,7 @@ spec fn printed_by(penalty: Penalty) -> [u8] {
 
 // How many schedulers have been started, and haven't been seen to exit.
 spec fn running() -> Int {
-  exec.start.calls.size
+  exec.start.calls.count(call => call.result is some(:started(_)))
     - Children<Penalty>.next.calls.count(call => call.result is some(some(:exited(_, _))))
 }
 

@@ -113,6 +113,43 @@ test "every penalty runs once" (paces: List<Pace>, jobs: Jobs) {
   }
 }
 
+test "however few runs the machine has room for, each runs once, as soon as there's room" (
+  paces: List<Pace>,
+  jobs: Jobs,
+  room: Jobs,
+) {
+  if paces.is_empty() { return }
+  for index, pace in paces {
+    Exec.register("scheduler", Script { steps: [:sleep(pace.time)] }, ["{index}"])
+  }
+
+  range = Range { first: 0, last: Penalty(paces.size - 1), step: 1 }
+  limits = Limits { jobs, timeout: 1m, max_plan_bytes: 10 }
+  began = Clock.monotonic()
+  var ends = List<Duration>(), refusals = 0
+  runs = run_all(:range(range), limits, penalty => {
+    index = penalty.to_int(:down)
+    now = Clock.monotonic() - began
+    if ends.count(end => end > now) >= room {
+      Exec.spawn.answer_next(:failed(:too_many))
+      refusals += 1
+    } else {
+      // It has only waited if all the places were taken until just now.
+      if now >= 1s { expect ends.count(end => end > now - 1s) >= min(jobs, room) }
+      ends.push(now + min(paces[index].time, 1m))
+    }
+
+    "scheduler {index}"
+  })
+
+  expect Exec.calls.map(call => call[1]) == List.filled_by(paces.size, index => "{index}")
+  expect runs.size == paces.size and refusals < paces.size
+  for index, run in runs.sorted_by(run => run.penalty) {
+    expect run.penalty == Penalty(index)
+    expect run.ending == if paces[index] is :stuck { :failed(:timed_out) } else { finished("") }
+  }
+}
+
 test "each listed penalty runs once, however the list is written" (listed: List<i8>, jobs: Jobs) {
   Exec.register("scheduler", Script {})
   penalties = listed.map(number => Penalty(Int(number)))

@@ -3,6 +3,9 @@
 ## Open questions about the spec
 - Is "any whole minute after" an observation's start counted from that start, or by the clock? It's
   counted from the start, as for the moon. So one from 04:00:20 is looked at next at 04:01:20.
+- Should a start be tried again if it was cut off, as when the system takes over 30 s to do it? Such
+  a scheduler is killed, but may have run until then, so trying again could run its penalty twice.
+  Rule 8 outranks waiting, so the others are killed and the tool exits with 2.
 
 ## Rules that must always hold
 Those about the chosen plan hold across the runs of all rounds together. Rules 1, 2 and 12 hold
@@ -16,10 +19,11 @@ for a standby that's chosen, too.
    gets credit for time that the night doesn't have.
 5. Among equally good plans the smallest penalty wins, whichever run finishes first.
 6. A run that's found still going past its timeout is killed with all that it started. No run is
-   stopped for what another one does, unless that one can't start.
+   stopped for what another one does, unless that one's start was cut off.
 7. However a plan books the night, rechecking it follows the moon through the night at most once.
 8. The penalties tried are exactly those of the range, and of each round's narrowing and widening.
-   Each gets one run, however many jobs there are and whichever run ends first.
+   Each gets one run, however many jobs there are, whichever run ends first and however long it
+   waits to start.
 9. More rounds never give a worse plan from the runs, if each penalty's run comes out the same. They
    may find one that's worth less than the standby, and it's then chosen.
 10. The standby is chosen only when no run of any round made a plan that passes with a score over 0.
@@ -89,8 +93,10 @@ for a standby that's chosen, too.
   then try other penalties.
 - A run that exits, but leaves a process running for over a second, counts as killed. The wait for
   that process counts toward the run's timeout.
-- If a run in any round can't be started, as when the machine is out of processes, the others are
-  killed, nothing is chosen, not even a standby, and there's no report.
+- A run that's refused a start while others are going is tried again each time that one ends, whatever
+  the reason. Larger penalties wait behind it, and the report doesn't mention the wait.
+- If a run in any round can't be started while no other is going, nothing is chosen, not even a
+  standby, and there's no report.
 - Schedulers share the tool's folder and environment, get no input, and are killed if the tool is.
   They aren't suspended with it. If a run's stet-exec process is killed, what it started lives on.
 - Each scheduler reads the target list for itself. So if it's passed as `{targets}`, a pipe or a

@@ -28,10 +28,11 @@ standard error, with times in UTC:
 
 Options come before the scheduler, and `--help` lists them. North and east are positive. By default
 there's one run at a time for each CPU (`--jobs`), and each may take 5 minutes (`--timeout`) and
-print 16 MiB (`--max-plan-bytes`).
+print 16 MiB (`--max-plan-bytes`). If a run can't start while others are going, as when too many files
+are open, it's tried again once one of them ends. Its timeout counts from when it does start.
 
 It exits with 0 if it chose a plan, 1 if none passed, 2 for a bad option or target list or a
-scheduler that can't be started, and 3 if the plan or the report couldn't be written.
+scheduler that can't be started even alone, and 3 if the plan or the report couldn't be written.
 
 ## Homing in on the best penalty
 The range is round 0, and `--refine ROUNDS` allows that many more. With `--up-to PENALTY`, they can
@@ -149,13 +150,15 @@ Proved:
   and site. That they're filled in correctly is only tested.
 - **The rounds.** The search ends after `--refine` more rounds. It ends sooner only if the next
   round has nothing to try, or a run can't be started.
+- **Waiting to start.** It never gets a penalty skipped, or started twice. The tool gives up on a
+  start only if no other run is going, or if it was cut off and so may have run (see NOTES.md).
 - **The limits.** There are never more than `--jobs` runs going, or one for each CPU without it.
   Each run is given `--timeout` as its time limit. No plan over `--max-plan-bytes` is printed.
 - **The runs.** A run counts as finished exactly when its scheduler exited with 0, the run wasn't
   stopped, and all of its output was read and fit the limit. The printed plan is all the output of a
   finished run, unless it's the standby.
 - **Stopping a run.** Before a run's time is up, the tool's own code stops it only if it prints too
-  much, or if another can't be started. It can be stopped in other ways too (see below).
+  much, or if another's start was cut off. It can be stopped in other ways too (see below).
 - **The recheck.** A finished run's plan, or a standby that's needed, passes exactly when it can be
   read and meets the conditions under "The scheduler". It's judged by your site, and by the
   `--targets` file as it was when the tool started. Only a plan that passes is printed.
@@ -199,6 +202,8 @@ Only tested:
 - That rerunning the whole tool with more rounds never gives a worse plan from the runs, and that
   other `--jobs` and orders of ending, or a standby, give the same search. These follow from the
   rules above if each penalty's run comes out the same, but no claim compares two whole searches.
+- That a run that can't start waits for another to end, and no longer, and that a start that's
+  refused is told from one that's cut off.
 - That all the `--jobs` are used, and the defaults of 5 minutes and 16 MiB.
 - Filling in the scheduler's arguments, and its folder, environment and input.
 - That a pipe, or one of the tool's own streams by its usual name, is refused as `{targets}`.

@@ -10,6 +10,8 @@ spec fn is_accounted_for(
 ) -> Bool {
   (if waiting is some(next) { batch.has(next) })
     and running() == captures.size
+    and (every start(penalty, _) returned _ { has_had_turn(penalty, batch, waiting) })
+    and start never failed CannotStart { may_have_run: true, .. }
     and runs.all_distinct(run => run.penalty)
     and every penalty: Penalty {
       runs.count(run => run.penalty == penalty) + (if captures.has(penalty) { 1 } else { 0 })

@@ -4,6 +4,7 @@ part run_invariants
 import children { Children }
 import exec { Exec }
 import tasks
+import unix { FileInfo }
 import ./penalties { Batch, Penalty }
 
 pub type Positive = Int where it > 0, "has to be over 0"
@@ -25,8 +26,8 @@ pub type Failure =
 pub data Run { penalty: Penalty, ending: Ending, last_error: Text = "" }
 
 // This is the machine's failure or the astronomer's, and not a verdict on the penalty. To carry on
-// would be to choose from only some of the range.
-pub data CannotStart { penalty: Penalty, reason: Text }
+// without that run would be to choose from only some of the range.
+pub data CannotStart { penalty: Penalty, reason: Text, may_have_run: Bool = false }
 
 const kept_error_bytes = 1000
 
@@ -78,17 +79,28 @@ pub fn run_all(batch: Batch, limits: Limits, command_for: fn(Penalty) -> Command
     running() == 0 or last exec.start returned :failed(:busy | :canceled | :other)
   }
 
+  // A penalty is only tried again if its scheduler is known not to have run.
+  claim before start(penalty, _) {
+    start(penalty) never returned _ and start never failed CannotStart { may_have_run: true, .. }
+  }
+
   // A run is only started while there's room for it.
   claim before exec.start(_, _) { running() < limits.jobs }
 
   var schedulers = Children<Penalty>.new(max_queued_bytes: 0)
   var captures = Map<Penalty, Capture>(), runs = List<Run>(), waiting: Penalty? = batch.first()
+  var is_held = false  // Whether a start has been refused since a run last ended.
   while waiting is not none or not captures.is_empty() {
     invariant is_accounted_for(runs, captures, waiting, batch)
     invariant is_recorded(runs, captures, waiting, batch, limits)
 
-    if captures.size < limits.jobs and waiting is some(penalty) {
-      started = start(penalty, command_for(penalty))
+    if not is_held and captures.size < limits.jobs and waiting is some(penalty) {
+      started = start(penalty, command_for(penalty)) catch e {
+        if captures.is_empty() or e.may_have_run { fail e }
+        is_held = true
+        continue
+      }
+
       if not schedulers.add(penalty, started, timeout: limits.timeout) { panic("penalties differ") }
       captures[penalty] = Capture {}
       waiting = batch.after(penalty)
@@ -112,6 +124,7 @@ pub fn run_all(batch: Batch, limits: Limits, command_for: fn(Penalty) -> Command
         :exited(penalty, exit) => {
           capture = captures.swap_remove(penalty) else panic("a run exits once")
           runs.push(Run { penalty, last_error: capture.last_error(), ending: capture.ending(exit) })
+          is_held = false
         }
         :writable(_) => {}
       }
@@ -153,10 +166,16 @@ fn start(penalty: Penalty, command: Command) -> exec.StartResult {
 
   // A scheduler may be a script, and in a tree all that it starts is killed with it.
   options = exec.Start { output: :pipe, error: :pipe, group: :tree(helper_grace) }
+  FileInfo.forget_causes()
   match exec.start(command, options) {
     :started(child) => :started(child)
     :not_runnable => fail CannotStart { penalty, reason: "it isn't a program" }
-    :failed(cause) => fail CannotStart { penalty, reason: "{cause}" }
+    :failed(cause) => {
+      // Unless the system itself refused, as when it's out of processes, these are starts that were
+      // cut off. The child is killed, but may have run until then.
+      may_have_run = cause is :busy | :canceled | :other and FileInfo.take_cause(cause) is none
+      fail CannotStart { penalty, reason: "{cause}", may_have_run }
+    }
   }
 }
 

@@ -1,7 +1,9 @@
 import exec { FakeExec, FakeStreams, Script, Scripts }
+import system { FakeDisk }
+import unix { SystemError }
 import ./penalties { Range }
 
-with Exec, Scripts = FakeExec.new(), Net = FakeStreams.new()
+with Exec, Scripts = FakeExec.new(), Net = FakeStreams.new(), FileInfo = FakeDisk.new()
 
 // Runs the penalties from 0 up, each of which plays its script.
 fn play(scripts: [Script], jobs: Positive = 9) -> List<Run> {
@@ -79,11 +81,42 @@ test "no exit code costs the other runs their plans" {
     == [finished("plan"), :failed(:exit_code(code)), finished("plan")]
 }
 
-test "a scheduler that can't start ends the search" {
+test "a scheduler that still can't start once the others have ended ends the search" {
+  began = Clock.monotonic()
   expect play([Script { steps: [:sleep(1h)] }, Script { runnable: false }]) fails CannotStart {
     reason: "it isn't a program",
     ..,
   }
+
+  expect Exec.calls.map(call => call[1]) == ["0", "1", "1"] and Clock.monotonic() - began >= 1m
+}
+
+// Runs penalties 0 and 1, and lets `spoil` decide what becomes of the second start.
+fn run_two(spoil: fn()) -> List<Run> {
+  Exec.register("scheduler", Script { steps: [:sleep(1s)] })
+  limits = Limits { jobs: 2, timeout: 1m, max_plan_bytes: 10 }
+  run_all(:listed([0, 1]), limits, _ => {
+    if Exec.spawn.calls.size == 1 { spoil() }
+    "scheduler"
+  })
+}
+
+test "a run waits if the machine is out of processes or memory" {
+  (failure, errno) = each((system.FsError.busy, 11), (system.FsError.other, 12))
+  runs = run_two(() => {
+    Exec.spawn.answer_next(:failed(failure))
+    FileInfo.take_cause.answer_next(SystemError { number: errno })
+  })
+
+  expect runs.map(run => run.penalty) == [0, 1] and Exec.spawn.calls.size == 3
+}
+
+test "a start that was cut off isn't tried again, since it may have run" {
+  expect run_two(() => {
+    Exec.spawn.answer_next(each(:timed_out, :canceled, :malformed))
+  }) fails CannotStart { may_have_run: true, .. }
+
+  expect Exec.spawn.calls.size == 2
 }
 
 test "a run that can't start is tried again once another ends, and then has its whole timeout" {

@@ -135,9 +135,9 @@ for row in '21  *1 .* ran past' '20.5  *2 .* not a plan'; do
 done
 is_gone pid.21 || fail "a process outlived a later round's run"
 
-# The run for 17 keeps the next from starting. Its good plan isn't chosen, and 16 is killed.
+# The run for 17 keeps the next from starting, even once 16 has timed out. Its good plan isn't chosen.
 code=0
-(trials --from 16 --to 18 --jobs 2) || code=$?
+(trials --from 16 --to 18 --jobs 2 --timeout 3s) || code=$?
 [ "$code" = 2 ] && [ ! -s chosen ] || fail "expected exit code 2 and no plan, but got $code"
 soon is_gone pid.16 || fail "a scheduler outlived a failed start"
 chmod +x planner

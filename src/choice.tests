@@ -72,3 +72,23 @@ test "a computed priority is rounded to six places, and scores are then compared
   result = choose("--latitude 31.96 --longitude -111.6", list, plans)
   expect result.exit_code == 0 and result.stdout == plans[1]
 }
+
+test "a target that sets isn't paid for the night, but one that only dips past its limit is" {
+  targets: List<Text> = [
+    target_text("Sets", "2", 300.0, 28.0),
+    target_text("Dips", "1", 300.0, 40.0),
+  ]
+  plans: List<Text> = [
+    plan_text("Sets", "16:30", "08:00").replace("18T08", "19T08"),
+    plan_text("Dips", "16:30", "08:00").replace("18T08", "19T08"),
+    plan_text("Sets", "16:30", "17:30"),
+  ]
+  list = list_text("2027-01-18T16:00:00Z", "2027-01-19T08:00:00Z", targets)
+  result = choose("--latitude 60 --longitude 0", list, plans)
+  expect result.exit_code == 0 and result.stdout == plans[1]
+  expect verdicts(result) == [
+    "0 - rejected: Sets from 2027-01-18T16:30:00Z is below the horizon at 22:39:00",
+    "1 15.500 chosen",
+    "2 2.000 passed",
+  ]
+}

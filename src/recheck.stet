@@ -37,6 +37,7 @@ spec fn is_allowed(observation: Observation, night: Night, site: Site) -> Bool {
     and is_high_enough(target, site, observation.end)
     and stays_clear_of_moon(target, site, observation.start, observation.end)
     and stays_dark(site, observation.start, observation.end)
+    and stays_up(target, site, observation.start, observation.end)
 }
 
 spec fn is_high_enough(target: Target, site: Site, at: Moment) -> Bool {
@@ -60,6 +61,13 @@ spec fn stays_dark(site: Site, start: Moment, end: Moment) -> Bool {
 
 // Twilight counts as dark.
 spec fn is_dark(site: Site, at: Moment) -> Bool { sky.sun_altitude(site, at) <= 0.0 }
+
+// Only a target above the horizon has an airmass. How large it is only matters at the ends.
+spec fn stays_up(target: Target, site: Site, start: Moment, end: Moment) -> Bool {
+  every minute in 0..=(end - start) / 1m {
+    sky.airmass(site, target.star(), start + minute * 1m) is not none
+  }
+}
 
 // Fails with the first fault that it finds.
 pub fn recheck(plan: Plan, night: Night, site: Site) -> List<Measured> fails Rejection {

@@ -2,8 +2,12 @@ import ./earth
 import ./helpers { is_near, kitt_peak, observe, tonight, tonight_at }
 import ./moon
 
-fn fault_in(observations: [Observation], night: Night = tonight()) -> Fault? {
-  _ = recheck(Plan { observations }, night, kitt_peak) catch rejection { return rejection.fault }
+fn fault_in(
+  observations: [Observation],
+  night: Night = tonight(),
+  site: Site = kitt_peak,
+) -> Fault? {
+  _ = recheck(Plan { observations }, night, site) catch rejection { return rejection.fault }
   none
 }
 
@@ -77,6 +81,11 @@ fn passed_by_moon(site: Site, at: Moment, degrees: F64) -> Target {
   aside = toward.cross(moon.position(at + 1s) - site.position(at + 1s))
   angle = degrees.to_radians()
   of_date = toward * (angle.cos() / toward.length()) + aside * (angle.sin() / aside.length())
+  target_toward(of_date, at)
+}
+
+// Returns a target in this direction of date, which the moon may come as near as it likes.
+fn target_toward(of_date: earth.Vector, at: Moment) -> Target {
   v = earth.precession(at).inverse().rotate(of_date)
   Target {
     ..tonight().targets["M45"],
@@ -96,20 +105,31 @@ test "the most that the moon can gain halfway between two looks" (site: Site, ho
   expect least_separation(target, site, at - 150s, at + 150s) < degrees + most
 }
 
-// The spec asks only about the ends. NOTES.md asks the owner whether that's enough.
-test "a target may set and rise again during an observation" {
-  site = Site { latitude: 65.0, longitude: 0.0 }
-  var night = Night { ..tonight(), start: tonight_at("16:00") - 24h }
-  night.targets["M45"] = Target {
-    ..night.targets["M45"],
-    ra_deg: 290.0,
-    dec_deg: 20.0,
-    airmass_limit: 3.0,
-  }
+type FarNorth = Int where 75 <= it <= 85
+type Hundredths = Int where -100 <= it <= 100
+type Hours = Int where 5 <= it <= 9
 
-  long = Observation { target: "M45", start: night.start, end: tonight_at("07:00") }
-  expect sky.airmass(site, night.targets["M45"].star(), tonight_at("00:00")) is none
-  expect recheck(Plan { observations: [long] }, night, site).size == 1
+// In the polar night, a target is lowest at about 00:00, when it's `clearance` above the horizon.
+test "a target that skims the horizon fails just if it sets" (
+  latitude: FarNorth,
+  clearance: Hundredths,
+  before: Hours,
+  after: Hours,
+) {
+  site = Site { latitude: F64(latitude), longitude: 0.0 }
+  lowest = tonight_at("00:00")
+  declination = 90.0 - site.latitude + (F64(clearance) + 0.5) / 100.0
+  overhead = site.zenith(lowest)
+  of_date = earth.unit_vector(overhead.y.atan2(overhead.x).to_degrees() + 180.0, declination)
+  var night = Night { ..tonight(), start: lowest - 12h }
+  night.targets["M45"] = Target { ..target_toward(of_date, lowest), airmass_limit: 99.0 }
+
+  long = Observation { target: "M45", start: lowest - before * 1h, end: lowest + after * 1h }
+  match fault_in([long], night, site) {
+    none => expect clearance >= 0
+    some(fault) =>
+      expect clearance < 0 and fault is :below_horizon(at) and long.start < at <= lowest
+  }
 }
 
 test "a plan gets no credit for time that can't be observed" {

@@ -28,8 +28,8 @@ for a standby that's chosen, too.
    may find one that's worth less than the standby, and it's then chosen.
 10. The standby is chosen only when no run of any round made a plan that passes with a score over 0.
 11. Giving a standby never changes which penalties are tried.
-12. In the chosen plan, the sun's center isn't above the horizon at an observation's start, at any
-    whole minute after that or at its end.
+12. In the chosen plan, the target is above the horizon and the sun's center isn't, at an
+    observation's start, at each whole minute after that and at its end.
 
 ## Other rules
 - Round 0's penalties are `--from`, and each `--step` after it up to and including `--to`. They may
@@ -66,7 +66,7 @@ for a standby that's chosen, too.
 - A look at the moon each minute is enough. Between looks it can come 0.00001 degrees closer than a
   limit of 30, 0.0002 closer at its own edge, and 0.008 behind its disk.
 - Airmass counts at an observation's two ends only. So a long one passes, and is paid for all of its
-  time, even if its target dips or sets in between.
+  time, even if its target dips past its limit in between, so long as it doesn't set.
 - A run that ends by itself before it's killed counts, even if it's late. Runs are killed in turn, at
   a millisecond or two each, and none is while the tool is suspended, as by Ctrl-Z.
 - The scheduler's own airmass and moon numbers are ignored, right or wrong.
@@ -76,14 +76,13 @@ for a standby that's chosen, too.
 - Scores are compared exactly, so two that look alike in the report may not be a tie.
 - A priority can be 0 but not negative, an airmass limit has to be over 1, and no two targets can
   have the same name. Every time needs its offset from UTC, and is read to the microsecond.
-- A target that's at or below the horizon at an observation's start or end fails, whatever its limit.
 - A plan may list its observations in any order and repeat a target, and every visit counts.
 - An empty plan passes with a score of 0, and can lead a round. If it's chosen, the report says that
   it observes nothing.
 - The report gives just one fault in a plan: an unknown target or a bad time if there is one, then an
-  overlap, and then the first observation with a fault in the sky. Of those, its airmass comes first,
-  then the moon, and then its earliest look in daylight. The report rounds, so 29.9996 degrees is
-  shown as 30.000 and still fails a limit of 30.
+  overlap, and then the first observation with a fault in the sky. Of those, its height at the two
+  ends comes first, then the moon, then its earliest look in daylight, and then its earliest below
+  the horizon. The report rounds, so 29.9996 degrees is shown as 30.000 and still fails a limit of 30.
 - For a run that failed or printed no plan, the report adds the last line of its standard error. The
   rest of that stream is dropped.
 - A plan has to be strict JSON, so a bare NaN or Infinity spoils it, even in a field that isn't read.

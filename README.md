@@ -1,8 +1,8 @@
 # moontrials
 
 Finds how much a night planner should penalize targets near the moon. It runs your scheduler once
-for each penalty, kills the runs that take too long, and rechecks each plan's airmass and moon
-separation by its own astronomy. Of the plans that pass, it prints the one with the most
+for each penalty, kills the runs that take too long, and rechecks each plan's airmass, moon
+separation and darkness by its own astronomy. Of the plans that pass, it prints the one with the most
 priority-weighted time. It can also run more rounds, to home in on the best penalty, and fall
 back on a standby plan if none is worth anything.
 
@@ -128,8 +128,9 @@ which aren't read.
 A plan passes if each observation
 - is of a listed target, lies within the night, has some length and overlaps no other,
 - has an airmass below the target's limit at both its start and its end,
-- is at least `min_moon_deg` from the moon at its start, at each minute after that and at its end, and
-- isn't in daylight at any of those moments. That's when the sun's center is above the horizon, with
+- is at least `min_moon_deg` from the moon at its start, at each minute after that and at its end,
+- has its target above the horizon at each of those moments, and
+- isn't in daylight at any of them. That's when the sun's center is above the horizon, with
   no refraction, so twilight is allowed.
 
 Airmass is the secant of the zenith angle, with no refraction. Separation is to the moon's center,
@@ -178,7 +179,8 @@ Proved:
 
 Where the proofs stop:
 - They take the recomputed airmass, moon separation and sun's altitude as given. They say nothing of
-  the sky between one minute's look and the next, or of the airmass between an observation's two ends.
+  the sky between one minute's look and the next, and between an observation's two ends the
+  airmass may be over its limit.
 - They take the word of Stet's libraries for what the command line, the files and the JSON say, and
   for what each process printed and how it ended.
 - Those libraries also stop runs. **A run's plan is lost, even if it's good and in time,** if the

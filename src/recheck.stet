@@ -124,6 +124,7 @@ fn measure(observation: Observation, night: Night, site: Site) -> Measured {
   }
 
   check_stays_dark(site, observation.start, observation.end)
+  check_stays_up(target, site, observation.start, observation.end)
   measured
 }
 
@@ -165,4 +166,15 @@ fn check_stays_dark(site: Site, start: Moment, end: Moment) {
 fn check_dark(site: Site, at: Moment) {
   if sky.sun_altitude(site, at) <= 0.0 { return }
   fail Fault.daylight(at)
+}
+
+// The end was looked at for its airmass, but a target can set and rise again before then.
+fn check_stays_up(target: Target, site: Site, start: Moment, end: Moment) {
+  require start < end
+  claim succeeds == stays_up(target, site, start, end)
+
+  for step in 0..=(end - start) / look_interval {
+    at = start + step * look_interval
+    if sky.airmass(site, target.star(), at) is none { fail Fault.below_horizon(at) }
+  }
 }

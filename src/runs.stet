@@ -76,7 +76,9 @@ pub fn run_all(batch: Batch, limits: Limits, command_for: fn(Penalty) -> Command
   // A start that's refused only ends the search if no run is going. One that timed out, was
   // canceled or broke may have run, so it can't be tried again.
   claim if fails {
-    running() == 0 or last exec.start returned :failed(:busy | :canceled | :other)
+    running() == 0
+      or (last exec.start returned :failed(:busy | :canceled | :other)
+        and last FileInfo.take_cause returned none)
   }
 
   // A penalty is only tried again if its scheduler is known not to have run.

@@ -52,8 +52,8 @@ for a standby that's chosen, too.
   over 0. So a bad one goes unnoticed until it's needed.
 - A run's plan that scores 0 gives way only to a standby that scores more. If both score 0, the
   report doesn't mention the standby.
-- A standby that's chosen is printed byte for byte, with exit code 0. It has no row among the runs. The
-  report shows it as recomputed, like any chosen plan, and ends by saying that it was chosen.
+- A standby that's chosen is printed byte for byte, with exit code 0. It has no row among the runs.
+  The report shows it as recomputed, like any chosen plan, and ends by saying that it was chosen.
 - A standby can't be used if its file can't be read, is over `--max-plan-bytes`, isn't a plan, or
   fails the recheck for tonight's list and site. One bad observation spoils all of it. The report
   gives the reason after its table of runs, and before any run's plan that's chosen.

@@ -135,8 +135,8 @@ A plan passes if each observation
 
 Airmass is the secant of the zenith angle, with no refraction. Separation is to the moon's center,
 as seen from the site. Positions should be good to about 0.02 degrees for present-day dates, and no
-tolerance is given, so have your scheduler keep a small margin. That goes for the sun too, and is a
-few seconds of a sunrise at middle latitudes, but minutes or more near the poles.
+tolerance is given, so have your scheduler keep a small margin. The sun's place is as good, which
+puts a sunrise within about ten seconds at middle latitudes, but only minutes or more near the poles.
 
 **The tool can't know that a longitude is wrong.** It only catches daylight, so a plan for the wrong
 site still passes if it's dark there. With `--longitude 111.6`, the first example rejects four plans
@@ -182,7 +182,7 @@ Where the proofs stop:
   the sky between one minute's look and the next, and between an observation's two ends the
   airmass may be over its limit.
 - They take the word of Stet's libraries for what the command line, the files and the JSON say, and
-  for what each process printed and how it ended.
+  for whether each process started, what it printed and how it ended.
 - Those libraries also stop runs. **A run's plan is lost, even if it's good and in time,** if the
   run leaves a process going for over a second after it exits, or if it uses the terminal, as to ask
   for a password. All runs are stopped if the tool itself is ended.

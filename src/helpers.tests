@@ -1,7 +1,6 @@
-import exec { Script }
+// Targets, times and plans for tests. tool.tests has the helpers that start the tool.
 import json
 import time
-import server/scenarios { CommandResult }
 import ./earth { Site }
 import ./night { Night }
 import ./plan { Observation, Plan }
@@ -15,13 +14,14 @@ pub fn is_near(actual: F64, expected: F64, within: F64) -> Bool {
 pub const kitt_peak = Site { latitude: 31.96, longitude: -111.6 }
 
 // The moon is a few days short of full, and near the Pleiades (M45). M42 is highest at about 05:15,
-// and M81 is high from then on. Omega Centauri rises at about 10:00.
+// and M81 is high from then on. Omega Centauri rises at about 10:00. Polaris passes all night.
 pub const target_list = """
   \{"start": "2027-01-18T02:00:00Z", "end": "2027-01-18T13:00:00Z", "targets": [
     \{"name": "M42", "ra_deg": 83.82, "dec_deg": -5.39, "priority": 1, "airmass_limit": 2, "min_moon_deg": 20},
     \{"name": "M45", "ra_deg": 56.75, "dec_deg": 24.12, "priority": 5, "airmass_limit": 2, "min_moon_deg": 20},
     \{"name": "M81", "ra_deg": 148.89, "dec_deg": 69.07, "priority": 2, "airmass_limit": 2, "min_moon_deg": 20},
-    \{"name": "Omega Cen", "ra_deg": 201.7, "dec_deg": -47.48, "priority": 9, "airmass_limit": 2, "min_moon_deg": 20}
+    \{"name": "Omega Cen", "ra_deg": 201.7, "dec_deg": -47.48, "priority": 9, "airmass_limit": 2, "min_moon_deg": 20},
+    \{"name": "Polaris", "ra_deg": 37.95, "dec_deg": 89.26, "priority": 1, "airmass_limit": 3, "min_moon_deg": 30}
   ]}
   """
 
@@ -41,6 +41,14 @@ pub fn plan_text(target: Str, start: Str, end: Str) -> Text {
   json.encode(Plan { observations: [observe(target, start, end)] })
 }
 
+// It passes, and is worth 2 priority-hours.
+pub fn modest() -> Text { plan_text("M42", "04:00", "06:00") }
+
+// It would be worth 10, but is too near the moon.
+pub fn moonlit() -> Text { plan_text("M45", "04:00", "06:00") }
+
+pub const empty_plan = `{"observations":[]}`
+
 // A target list with these times and targets.
 pub fn list_text(start: Str, end: Str, targets: [Text]) -> Text {
   "\{\"start\": \"{start}\", \"end\": \"{end}\", \"targets\": [{targets.join(", ")}]}"
@@ -50,14 +58,4 @@ pub fn list_text(start: Str, end: Str, targets: [Text]) -> Text {
 pub fn target_text(name: Str, priority: Str = "1", ra: F64 = 37.95, dec: F64 = 89.26) -> Text {
   "\{\"name\": \"{name}\", \"ra_deg\": {ra}, \"dec_deg\": {dec}, \"priority\": {priority},"
     + ` "airmass_limit": 3, "min_moon_deg": 30}`
-}
-
-pub fn prints(plan: Str, after: Duration = 0s) -> Script {
-  Script { steps: [:sleep(after), :stdout(plan)] }
-}
-
-// Returns the rows of the report's first table, without its padding.
-pub fn verdicts(result: CommandResult) -> List<Text> {
-  table_text = result.stderr.cut_text("\n\n").0
-  table_text.lines()[1..].map(row => row.words().list().join(" "))
 }

@@ -1,37 +1,33 @@
 // These tests run the real main on a simulated machine, with scripted schedulers.
 import exec { Script }
 import server/scenarios { CommandResult, run_command, start_command }
-import ./helpers { plan_text, prints, target_list, verdicts }
+import ./helpers { modest, moonlit, plan_text, target_list }
+import ./tool { command_line, prints, verdicts, with_tool }
 
-const setup = "--targets night.json --latitude 31.96 --longitude -111.6 --from 0 --to 1 --step 0.25"
-const usual = setup + ` --timeout 10s --jobs 3 planner {penalty}`
+with scenarios
 
-fn with_tool(scene: fn()) {
-  files: List<(Str, [u8])> = [("night.json", target_list.bytes), ("bad.json", "\{}".bytes)]
-  scenarios.run(main, autostart: false, files: files, scene)
-}
+const quarters = "--from 0 --to 1 --step 0.25"
+const usual: Text = command_line("{quarters} --timeout 10s --jobs 3")
 
-fn good_plan() -> Text { plan_text("M42", "04:00", "06:00") }
 fn runner_up() -> Text { plan_text("M81", "08:00", "09:00") }
 
-// Three runs print a plan that's worth more than the good one, and the runner-up ties with it.
+// Three runs print a plan that's worth more than the modest one, and the runner-up ties with it.
 fn mixed_runs() -> List<(Text, Script)> {
   best = plan_text("M81", "06:00", "12:00")
   [
-    ("0", prints(plan_text("M45", "04:00", "06:00"))),
+    ("0", prints(moonlit())),
     ("0.25", Script { steps: [:stdout(best), :stderr("oops\n")], code: 1 }),
     ("0.5", Script { steps: [:stdout(best), :sleep(1h)] }),
-    ("0.75", prints(good_plan(), after: 5s)),
+    ("0.75", prints(modest(), after: 5s)),
     ("1", prints(runner_up())),
   ]
 }
 
-test "the best plan that passes is printed, though a rival with a larger penalty ends first"
-    with scenarios {
-  with_tool(() => {
+test "the best plan that passes is printed, though a rival with a larger penalty ends first" {
+  with_tool(tries_damage: true, () => {
     for (penalty, script) in mixed_runs() { Exec.register("planner", script, [penalty]) }
     result = run_command(usual)
-    expect result.exit_code == 0 and result.stdout == good_plan()
+    expect result.exit_code == 0 and result.stdout == modest()
     expect result.stderr == """
       penalty  priority-hours  result
             0               -  rejected: M45 from 2027-01-18T04:00:00Z is 2.592 deg from the moon at 06:00:00, and needs 20
@@ -48,40 +44,38 @@ test "the best plan that passes is printed, though a rival with a larger penalty
   })
 }
 
-test "if nothing passes, no plan is printed" with scenarios {
-  with_tool(() => {
-    Exec.register("planner", prints(plan_text("M45", "04:00", "06:00")))
+test "if nothing passes, no plan is printed" {
+  with_tool(tries_damage: true, () => {
+    Exec.register("planner", prints(moonlit()))
     result = run_command(usual)
     expect result.exit_code == 1 and result.stdout == ""
     expect result.stderr.ends_with("moontrials: no run made a plan that passes\n")
   })
 }
 
-test "the scheduler's arguments are filled in, and its options are left to it" with scenarios {
-  with_tool(() => {
-    Exec.register("planner", prints(good_plan()))
-    _ = run_command(setup + ` planner --to {targets} --site={latitude},{longitude} {penalty} {x}`)
+test "the scheduler's arguments are filled in, and its options are left to it" {
+  with_tool(tries_damage: true, () => {
+    Exec.register("planner", prints(modest()))
+    _ = run_command(
+      command_line(quarters, `--to {targets} --site={latitude},{longitude} {penalty} {x}`)
+    )
     expect Exec.calls.map(call => call[4]) == ["0", "0.25", "0.5", "0.75", "1"]
     expect Exec.calls[0] == ["planner", "--to", "night.json", "--site=31.96,-111.6", "0", `{x}`]
   })
 }
 
-test "the scheduler is told of a site in any quarter of the world" with scenarios {
-  run_as_written()
+test "the scheduler is told of a site in any quarter of the world" {
   latitude = each("-30.2407", "28.7606")
   longitude = each("-70.7366", "149.0644")
   with_tool(() => {
-    Exec.register("planner", prints(good_plan()))
-    options = setup.replace("31.96", latitude).replace("-111.6", longitude)
-    _ = run_command(options + ` planner {latitude} {longitude} {penalty}`)
+    Exec.register("planner", prints(modest()))
+    line = command_line(quarters, `{latitude} {longitude} {penalty}`)
+    _ = run_command(line.replace("31.96", latitude).replace("-111.6", longitude))
     expect Exec.calls[0] == ["planner", latitude, longitude, "0"]
   })
 }
 
-test "each penalty from --from to --to reaches the scheduler, in every place that's marked"
-    with scenarios {
-  // A damaged range can have millions of penalties. Other tests damage the options.
-  run_as_written()
+test "each penalty from --from to --to reaches the scheduler, in every place that's marked" {
   (range, penalties) = each(
     ("--from -1.5 --to 1 --step 0.75", "-1.5 -0.75 0 0.75"),
     ("--from 10 --to 30 --step 10", "10 20 30"),
@@ -89,29 +83,29 @@ test "each penalty from --from to --to reaches the scheduler, in every place tha
     ("--from 7 --to 7 --step 100", "7"),
   )
   with_tool(() => {
-    Exec.register("planner", prints(good_plan()))
-    result = run_command(setup + " {range} " + `planner {penalty} {penalty}/{penalty}.log`)
+    Exec.register("planner", prints(modest()))
+    result = run_command(command_line(range, `{penalty} {penalty}/{penalty}.log`))
     expect Exec.calls.map(call => call.join(" "))
       == penalties.words().map(word => "planner {word} {word}/{word}.log")
     expect verdicts(result).map(row => row.cut(' ').0).join(" ") == penalties
   })
 }
 
-test "the target list's name isn't taken for a mark or an option" with scenarios {
+test "the target list's name isn't taken for a mark or an option" {
   (name, passed) = each((`{penalty}{latitude}.json`, `{penalty}{latitude}.json`), ("-n", "./-n"))
-  with_tool(() => {
+  with_tool(tries_damage: true, () => {
     scenarios.write_file(name, target_list)
-    Exec.register("planner", prints(good_plan()))
-    _ = run_command(setup + " --targets={name} " + `planner {targets} {penalty}`)
+    Exec.register("planner", prints(modest()))
+    _ = run_command(command_line("{quarters} --targets={name}", `{targets} {penalty}`))
     expect Exec.calls[0] == ["planner", passed, "0"]
   })
 }
 
-test "as many run at once as --jobs says, or one for each CPU" with scenarios {
+test "as many run at once as --jobs says, or one for each CPU" {
   (option, jobs) = each(("--jobs 1", 1), ("--jobs 3", 3), ("--jobs 13", 13), ("", 4))
-  with_tool(() => {
-    Exec.register("planner", prints(good_plan(), after: 10s))
-    process = start_command(setup.replace("0.25", "0.05") + " {option} planner \{penalty}")
+  with_tool(tries_damage: true, () => {
+    Exec.register("planner", prints(modest(), after: 10s))
+    process = start_command(command_line("--from 0 --to 1 --step 0.05 {option}"))
 
     // We look halfway through each round of the 21 runs.
     scenarios.wait(5s)
@@ -120,34 +114,33 @@ test "as many run at once as --jobs says, or one for each CPU" with scenarios {
       scenarios.wait(10s)
     }
 
-    expect process.exit_code() == 0 and process.stdout() == good_plan()
+    expect process.exit_code() == 0 and process.stdout() == modest()
   })
 }
 
-test "a run gets as long as --timeout says, or 5 minutes" with scenarios {
+test "a run gets as long as --timeout says, or 5 minutes" {
   (option, limit) = each(("--timeout 2s", 2s), ("--timeout 20m", 20m), ("", 5m))
-  with_tool(() => {
-    Exec.register("planner", prints(good_plan(), after: limit + 10ms), ["0"])
-    Exec.register("planner", prints(good_plan(), after: limit - 10ms), ["1"])
-    result = run_command(setup.replace("0.25", "1") + " {option} planner \{penalty}")
+  with_tool(tries_damage: true, () => {
+    Exec.register("planner", prints(modest(), after: limit + 10ms), ["0"])
+    Exec.register("planner", prints(modest(), after: limit - 10ms), ["1"])
+    result = run_command(command_line("--from 0 --to 1 --step 1 {option}"))
     expect verdicts(result) == ["0 - killed: it ran past --timeout", "1 2.000 chosen"]
   })
 }
 
-test "a run may print as much as --max-plan-bytes says" with scenarios {
+test "a run may print as much as --max-plan-bytes says" {
   limit = each(200, 100_000)
-  with_tool(() => {
-    Exec.register("planner", prints(good_plan().pad_end(limit + 1)), ["0"])
-    Exec.register("planner", prints(good_plan().pad_end(limit)), ["1"])
-    result =
-      run_command(setup.replace("0.25", "1") + " --max-plan-bytes {limit} planner \{penalty}")
+  with_tool(tries_damage: true, () => {
+    Exec.register("planner", prints(modest().pad_end(limit + 1)), ["0"])
+    Exec.register("planner", prints(modest().pad_end(limit)), ["1"])
+    result = run_command(command_line("--from 0 --to 1 --step 1 --max-plan-bytes {limit}"))
     expect verdicts(result)
       == ["0 - killed: it printed more than --max-plan-bytes", "1 2.000 chosen"]
-    expect result.stdout == good_plan().pad_end(limit)
+    expect result.stdout == modest().pad_end(limit)
   })
 }
 
-test "a mistake in the setup is named before anything runs" with scenarios {
+test "a mistake in the setup is named before anything runs" {
   (good, bad, message) = each(
     ("night.json", "gone.json", "gone.json: no such file or folder"),
     ("night.json", "bad.json", "bad.json: "),
@@ -166,45 +159,47 @@ test "a mistake in the setup is named before anything runs" with scenarios {
     ("--jobs 3", "--max-plan-bytes 0", "--max-plan-bytes"),
     (`{penalty}`, "1", `has to contain {penalty}`),
   )
-  with_tool(() => {
+  with_tool(tries_damage: true, () => {
+    scenarios.write_file("bad.json", "\{}")
     result = run_command(usual.replace(good, bad))
     expect result.exit_code == 2 and result.stdout == "" and Exec.calls.is_empty()
     expect result.stderr.contains(message)
   })
 }
 
-test "a list that's passed on as \{targets} has to be an ordinary file" with scenarios {
+test "a list that's passed on as \{targets} has to be an ordinary file" {
   (name, problem) = each(
     ("gone.json", "no such file or folder"),
     ("/dev/stdin", `has to be an ordinary file, to be passed as {targets}`),
   )
-  with_tool(() => {
+  with_tool(tries_damage: true, () => {
     result = run_command(usual.replace("night.json", name) + ` --list={targets}`)
     expect result == CommandResult { exit_code: 2, stderr: "moontrials: {name}: {problem}\n" }
     expect Exec.calls.is_empty()
   })
 }
 
-test "a missing scheduler is a mistake in the setup" with scenarios {
-  with_tool(() => {
+test "a missing scheduler is a mistake in the setup" {
+  with_tool(tries_damage: true, () => {
     Exec.only_scripts = true
-    message = "moontrials: can't start planner for penalty 0: no such file or folder\n"
-    expect run_command(usual) == CommandResult { exit_code: 2, stderr: message }
+    message = "moontrials: can't start gone for penalty 0: no such file or folder\n"
+    expect run_command(usual.replace("planner", "gone"))
+      == CommandResult { exit_code: 2, stderr: message }
   })
 }
 
-test "if one run can't start, nothing is chosen from those that did" with scenarios {
-  with_tool(() => {
-    Exec.register("planner", prints(good_plan(), after: 1s))
+test "if one run can't start, nothing is chosen from those that did" {
+  with_tool(tries_damage: true, () => {
+    Exec.register("planner", prints(modest(), after: 1s))
     Exec.register("planner", Script { runnable: false }, ["1"])
     message = "moontrials: can't start planner for penalty 1: it isn't a program\n"
     expect run_command(usual) == CommandResult { exit_code: 2, stderr: message }
   })
 }
 
-test "a run that exits with 0 but prints no plan is reported with its last words" with scenarios {
+test "a run that exits with 0 but prints no plan is reported with its last words" {
   set_time_limit(120s)  // A rerun with damaged options can have thousands of penalties.
-  with_tool(() => {
+  with_tool(tries_damage: true, () => {
     Exec.register("planner", Script { steps: [:stdout("\{}"), :stderr("gave up\n")] })
     result = run_command(usual)
     expect result.exit_code == 1 and result.stdout == ""
@@ -213,9 +208,9 @@ test "a run that exits with 0 but prints no plan is reported with its last words
   })
 }
 
-test "a plan that can't be written isn't a success" with scenarios {
-  with_tool(() => {
-    Exec.register("planner", prints(good_plan(), after: 1s))
+test "a plan that can't be written isn't a success" {
+  with_tool(tries_damage: true, () => {
+    Exec.register("planner", prints(modest(), after: 1s))
     process = start_command(usual)
     process.close_output()
     expect process.wait_for_exit(1m) == 3
@@ -223,11 +218,11 @@ test "a plan that can't be written isn't a success" with scenarios {
 }
 
 // A fault may crash any run, so the report says which of the two good plans were made.
-test "whatever fails, the best plan that was made is printed" with scenarios {
-  with_tool(() => {
+test "whatever fails, the best plan that was made is printed" {
+  with_tool(tries_damage: true, () => {
     for (penalty, script) in mixed_runs() { Exec.register("planner", script, [penalty]) }
     result = simulate(() => run_command(usual))
-    expect good_plan().starts_with(result.stdout) or runner_up().starts_with(result.stdout)
+    expect modest().starts_with(result.stdout) or runner_up().starts_with(result.stdout)
     if result.exit_code is 1 | 2 { expect result.stdout == "" }
     if result.exit_code != 0 { return }
 
@@ -236,7 +231,7 @@ test "whatever fails, the best plan that was made is printed" with scenarios {
       expect not row.contains("passed") and not row.contains("chosen")
     }
 
-    expect result.stdout == if rows[4].contains("2.000") { good_plan() } else { runner_up() }
+    expect result.stdout == if rows[4].contains("2.000") { modest() } else { runner_up() }
     if not rows[4].contains("2.000") {
       expect rows[4].contains("crashed") or rows[4].contains("killed")
     }

@@ -1,5 +1,5 @@
 import json
-import ./helpers { kitt_peak, observe, plan_text, tonight }
+import ./helpers { kitt_peak, modest, observe, tonight }
 import ./plan { Observation, Plan }
 import ./runs { Ending, Run }
 
@@ -32,7 +32,7 @@ test "a winner that observes nothing is pointed out" {
 }
 
 test "the range is called short just if no larger penalty than the winner's was tried" {
-  good = Ending.finished(plan_text("M42", "04:00", "06:00").into_bytes())
+  good = Ending.finished(modest().into_bytes())
   killed = Ending.failed(:timed_out)
   (smaller, larger, is_short) =
     each((killed, good, true), (good, killed, false), (good, good, false), (killed, killed, false))

@@ -2,35 +2,16 @@
 import exec { Script }
 import random
 import server/scenarios { CommandResult, run_command, start_command }
-import ./helpers { plan_text, prints, verdicts }
-import ./main
+import ./helpers { empty_plan, moonlit, plan_text }
 import ./penalties { Penalty, penalty_text }
+import ./tool { command_line, prints, started, verdicts, with_tool }
 
 with scenarios
 
-// Polaris passes all night, and is worth 1 an hour. M45 is too near the moon.
-const search_list = """
-  \{"start": "2027-01-18T02:00:00Z", "end": "2027-01-18T12:00:00Z", "targets": [
-    \{"name": "Polaris", "ra_deg": 37.95, "dec_deg": 89.26, "priority": 1, "airmass_limit": 3, "min_moon_deg": 30},
-    \{"name": "M45", "ra_deg": 56.75, "dec_deg": 24.12, "priority": 5, "airmass_limit": 2, "min_moon_deg": 30}
-  ]}
-  """
-
-fn with_tool(scene: fn()) {
-  run_as_written()  // A damaged range can have millions of penalties.
-  files: List<(Str, [u8])> = [("night.json", search_list.bytes)]
-  scenarios.run(main.main, autostart: false, files: files, scene)
-}
-
+// Returns a plan that passes, and is worth this many priority-hours.
 fn polaris(hours: Int) -> Text {
-  if hours == 0 { return `{"observations":[]}` }
+  if hours == 0 { return empty_plan }
   plan_text("Polaris", "02:00", "{(2 + hours).zero_pad(2)}:00")
-}
-
-fn moonlit() -> Text { plan_text("M45", "02:00", "05:00") }
-
-fn command_line(options: Str) -> Text {
-  "--targets night.json --latitude 31.96 --longitude -111.6 {options} planner \{penalty}"
 }
 
 // Each script is for some penalties, with spaces between them. Any other penalty would win.
@@ -47,8 +28,6 @@ fn run_search(options: Str, scripts: [(Str, Script)]) -> CommandResult {
   run_command(prepare_search(options, scripts))
 }
 
-fn started() -> Text { Exec.calls.map(call => call[1]).join(" ") }
-
 test "rounds home in on the penalty where plans start to pass" {
   with_tool(() => {
     result = run_search("--from 0 --to 12 --step 3 --refine 3", [
@@ -60,9 +39,9 @@ test "rounds home in on the penalty where plans start to pass" {
     expect result.exit_code == 0 and result.stdout == polaris(5)
     expect result.stderr == """
       penalty  round  priority-hours  result
-            0      0               -  rejected: M45 from 2027-01-18T02:00:00Z is 2.978 deg from the moon at 05:00:00, and needs 30
-            3      0               -  rejected: M45 from 2027-01-18T02:00:00Z is 2.978 deg from the moon at 05:00:00, and needs 30
-         3.75      2               -  rejected: M45 from 2027-01-18T02:00:00Z is 2.978 deg from the moon at 05:00:00, and needs 30
+            0      0               -  rejected: M45 from 2027-01-18T04:00:00Z is 2.592 deg from the moon at 06:00:00, and needs 20
+            3      0               -  rejected: M45 from 2027-01-18T04:00:00Z is 2.592 deg from the moon at 06:00:00, and needs 20
+         3.75      2               -  rejected: M45 from 2027-01-18T04:00:00Z is 2.592 deg from the moon at 06:00:00, and needs 20
         4.125      3           5.000  chosen
           4.5      1           5.000  passed
         4.875      3           5.000  passed
@@ -251,7 +230,7 @@ fn millionths(count: Int) -> Text { penalty_text(Penalty.units(count)) }
 
 data Modeled { round_of: Map<Int, Int>, leader: Int?, last_line: Text }
 
-// The search in the ticket's words, a millionth at a time.
+// The search as README.md describes it, a millionth at a time.
 fn World.model(self, rounds: Int) -> Modeled {
   var round_of = Map<Int, Int>(), round = 0, reach: Int = @step, has_hit_limit = false
   for penalty in @from()..=@to() by @step { round_of[penalty] = 0 }
@@ -306,9 +285,9 @@ fn World.register(self, seed: u64) {
 
 // What --standby may name. Those that pass are worth nothing, less than a poor run's plan, or more
 // than a good one's.
-type Spare = not_given | missing | cut_short | moonlit | idle | meager | splendid
+type StandbyFile = not_given | missing | cut_short | moonlit | idle | meager | splendid
 
-fn Spare.contents(self) -> Text? {
+fn StandbyFile.contents(self) -> Text? {
   match self {
     :not_given | :missing => none
     :cut_short => some(polaris(8)[..40])
@@ -319,9 +298,9 @@ fn Spare.contents(self) -> Text? {
   }
 }
 
-fn World.command(self, rounds: Int, jobs: Int, spare: Spare = :not_given) -> Text {
+fn World.command(self, rounds: Int, jobs: Int, standby: StandbyFile = :not_given) -> Text {
   var options = "--from {millionths(@from())} --to {millionths(@to())} --step {millionths(@step)}"
-  if spare is not :not_given { options.add(" --standby spare.json") }
+  if standby is not :not_given { options.add(" --standby afternoon.json") }
   if rounds > 0 and @up_to() is some(limit) { options.add(" --up-to {millionths(limit)}") }
   command_line("{options} --refine {rounds} --jobs {jobs} --timeout 10s")
 }
@@ -329,24 +308,23 @@ fn World.command(self, rounds: Int, jobs: Int, spare: Spare = :not_given) -> Tex
 // The model's search knows nothing of the standby.
 test "a search agrees with the model, whichever run ends first" (
   world: World,
-  spare: Spare,
+  standby: StandbyFile,
   jobs: Few,
   seed: u64,
 ) {
   set_time_limit(120s)
-  with_tool(() => {
+  with_tool(standby: standby.contents(), () => {
     world.register(seed)
-    if spare.contents() is some(text) { scenarios.write_file("spare.json", text) }
-    result = run_command(world.command(world.rounds, jobs, spare))
+    result = run_command(world.command(world.rounds, jobs, standby))
     expected = world.model(world.rounds)
     tried = expected.round_of.keys().sorted()
     expect Exec.calls.map(call => call[1]).sorted() == tried.map(millionths).sorted()
 
     hours = if expected.leader is some(best) { world.fate(best).hours } else { none }
-    is_spare_read = spare is not :not_given and (hours is none or hours == 0)
-    is_spare_chosen =
-      is_spare_read and (spare is :meager | :splendid or (spare is :idle and hours is none))
-    chosen = if is_spare_chosen { none } else { expected.leader }
+    is_standby_read = standby is not :not_given and (hours is none or hours == 0)
+    is_standby_chosen =
+      is_standby_read and (standby is :meager | :splendid or (standby is :idle and hours is none))
+    chosen = if is_standby_chosen { none } else { expected.leader }
 
     rows = verdicts(result)
     for at, penalty in tried {
@@ -356,12 +334,12 @@ test "a search agrees with the model, whichever run ends first" (
 
     expect rows[tried.size] == expected.last_line
     expect result.stderr.ends_with("too short.\n") == (chosen == tried.last())
-    expect result.stderr.ends_with("so the standby plan was chosen.\n") == is_spare_chosen
-    expect result.stderr.contains("worth anything") == (is_spare_chosen and hours == 0)
+    expect result.stderr.ends_with("so the standby plan was chosen.\n") == is_standby_chosen
+    expect result.stderr.contains("worth anything") == (is_standby_chosen and hours == 0)
     expect result.stderr.contains("standby")
-      == (is_spare_chosen or (is_spare_read and spare is :missing | :cut_short | :moonlit))
+      == (is_standby_chosen or (is_standby_read and standby is :missing | :cut_short | :moonlit))
     match hours {
-      _ if is_spare_chosen => expect result.exit_code == 0 and spare.contents() == result.stdout
+      _ if is_standby_chosen => expect result.exit_code == 0 and standby.contents() == result.stdout
       none => expect result.exit_code == 1 and result.stdout == ""
       some(most) => expect result.exit_code == 0 and result.stdout == polaris(most)
     }

@@ -1,13 +1,12 @@
 // These tests run the real main with a standby, and scripted schedulers.
 import exec { Script }
 import server/scenarios { CommandResult, run_command, start_command }
-import ./helpers { plan_text, prints, target_list, verdicts }
-import ./main
+import ./helpers { empty_plan, modest, moonlit, plan_text, target_list }
+import ./tool { command_line, prints, started, verdicts, with_tool }
 
 with scenarios
 
 const chosen_line = "No run made a plan that passes, so the standby plan was chosen.\n"
-const empty = `{"observations":[]}`
 
 // It's worth 12 priority-hours, and isn't laid out as the tool would write it.
 const afternoon = """
@@ -19,29 +18,12 @@ const afternoon = """
 
   """
 
-// Every run crashes, unless the scene says otherwise.
-fn with_standby(contents: Str?, scene: fn()) {
-  run_as_written()  // A damaged range can have millions of penalties.
-  files: List<(Str, [u8])> = [("night.json", target_list.bytes)]
-  scenarios.run(main.main, autostart: false, files: files, () => {
-    if contents is some(text) { scenarios.write_file("afternoon.json", text) }
-    Exec.register("planner", Script { code: 1 })
-    scene()
-  })
-}
-
-fn command_line(options: Str = "") -> Text {
-  "--targets night.json --latitude 31.96 --longitude -111.6 --from 0 --to 6 --step 3"
-    + " --standby afternoon.json {options} planner \{penalty}"
-}
-
-fn moonlit() -> Text { plan_text("M45", "04:00", "06:00") }
-fn modest() -> Text { plan_text("M42", "04:00", "06:00") }
-fn started() -> Text { Exec.calls.map(call => call[1]).join(" ") }
+const range = "--from 0 --to 6 --step 3"
+const usual: Text = "{range} --standby afternoon.json"
 
 test "if every run crashes, the standby is printed byte for byte" {
-  with_standby(afternoon, () => {
-    result = run_command(command_line())
+  with_tool(standby: afternoon, () => {
+    result = run_command(command_line(usual))
     expect result.exit_code == 0 and result.stdout == afternoon
     expect result.stderr == """
       penalty  priority-hours  result
@@ -59,12 +41,12 @@ test "if every run crashes, the standby is printed byte for byte" {
 }
 
 test "the standby waits for the whole search, however its runs fail" {
-  with_standby(afternoon, () => {
+  with_tool(standby: afternoon, () => {
     for penalty in ["0", "3"] { Exec.register("planner", prints(moonlit()), [penalty]) }
     Exec.register("planner", Script { steps: [:stdout(modest())], code: 7 }, ["6"])
     Exec.register("planner", Script { steps: [:stdout(modest()), :sleep(30s)] }, ["9"])
     Exec.register("planner", prints("sorry"), ["12"])
-    result = run_command(command_line("--timeout 2s --refine 5 --up-to 12"))
+    result = run_command(command_line("{usual} --timeout 2s --refine 5 --up-to 12"))
     expect result.exit_code == 0 and result.stdout == afternoon and started() == "0 3 6 9 12"
     expect verdicts(result)[6..] == [] and result.stderr.ends_with(chosen_line)
     expect verdicts(result)[5] == "Search ended after round 2: nothing left to try."
@@ -74,20 +56,20 @@ test "the standby waits for the whole search, however its runs fail" {
 test "a run's plan that's worth anything comes first, and the standby isn't mentioned" {
   contents: Str? = each(some(afternoon), some("sorry"), none)
   made = each(modest(), modest().replace("06:00:00.000Z", "04:00:00.000001Z"))
-  with_standby(contents, () => {
+  with_tool(standby: contents, () => {
     Exec.register("planner", prints(made), ["3"])
-    result = run_command(command_line())
+    result = run_command(command_line(usual))
     expect result.exit_code == 0 and result.stdout == made
-    expect result == run_command(command_line().replace("--standby afternoon.json", ""))
+    expect result == run_command(command_line(range))
   })
 }
 
 test "the standby beats a plan that's empty, or only observes targets of priority 0" {
-  made = each(empty, modest())
-  with_standby(afternoon, () => {
-    scenarios.write_file("night.json", target_list.replace(`"priority": 1,`, `"priority": 0,`))
+  made = each(empty_plan, modest())
+  list = target_list.replace(`"priority": 1,`, `"priority": 0,`)
+  with_tool(list, standby: afternoon, () => {
     Exec.register("planner", prints(made), ["6"])
-    result = run_command(command_line())
+    result = run_command(command_line(usual))
     expect result.exit_code == 0 and result.stdout == afternoon
     expect result.stderr == """
       penalty  priority-hours  result
@@ -105,10 +87,10 @@ test "the standby beats a plan that's empty, or only observes targets of priorit
 }
 
 test "an empty plan is chosen if the standby can't be used, and the report says why" {
-  with_standby(moonlit(), () => {
-    Exec.register("planner", prints(empty), ["6"])
-    result = run_command(command_line())
-    expect result.exit_code == 0 and result.stdout == empty
+  with_tool(standby: moonlit(), () => {
+    Exec.register("planner", prints(empty_plan), ["6"])
+    result = run_command(command_line(usual))
+    expect result.exit_code == 0 and result.stdout == empty_plan
     expect result.stderr == """
       penalty  priority-hours  result
             0               -  crashed: exit code 1
@@ -125,27 +107,27 @@ test "an empty plan is chosen if the standby can't be used, and the report says 
 }
 
 test "an empty plan is chosen if the standby is worth nothing too" {
-  with_standby(`{"made":"this afternoon","observations":[]}`, () => {
-    Exec.register("planner", prints(empty))
-    result = run_command(command_line())
-    expect result.exit_code == 0 and result.stdout == empty
-    expect result == run_command(command_line().replace("--standby afternoon.json", ""))
+  with_tool(standby: `{"made":"this afternoon","observations":[]}`, () => {
+    Exec.register("planner", prints(empty_plan))
+    result = run_command(command_line(usual))
+    expect result.exit_code == 0 and result.stdout == empty_plan
+    expect result == run_command(command_line(range))
   })
 }
 
 test "an empty plan still leads a round, which may find one that beats the standby" {
-  with_standby(afternoon, () => {
-    Exec.register("planner", prints(empty), ["6"])
+  with_tool(standby: afternoon, () => {
+    Exec.register("planner", prints(empty_plan), ["6"])
     Exec.register("planner", prints(modest()), ["4.5"])
-    result = run_command(command_line("--refine 1"))
+    result = run_command(command_line("{usual} --refine 1"))
     expect result.exit_code == 0 and result.stdout == modest() and started() == "0 3 6 4.5"
   })
 }
 
 test "the standby isn't a leader, so the search widens until a run passes" {
-  with_standby(afternoon, () => {
+  with_tool(standby: afternoon, () => {
     Exec.register("planner", prints(modest()), ["15"])
-    result = run_command(command_line("--refine 2 --up-to 24"))
+    result = run_command(command_line("{usual} --refine 2 --up-to 24"))
     expect result.exit_code == 0 and result.stdout == modest() and started() == "0 3 6 9 15"
     expect result.stderr.ends_with("so the range may be too short.\n")
   })
@@ -176,8 +158,8 @@ test "a standby that's missing, isn't a plan or fails the recheck can't be used"
     ),
     (some(twice), "M81 from 2027-01-18T05:00:00Z overlaps an observation of M42"),
   )
-  with_standby(contents, () => {
-    result = run_command(command_line())
+  with_tool(standby: contents, () => {
+    result = run_command(command_line(usual))
     expect result.exit_code == 1 and result.stdout == "" and verdicts(result).size == 3
     lines = result.stderr.lines()
     expect lines[5].starts_with("The standby plan can't be used: {reason}")
@@ -186,43 +168,44 @@ test "a standby that's missing, isn't a plan or fails the recheck can't be used"
 }
 
 test "a standby is held to --max-plan-bytes" {
-  with_standby(afternoon, () => {
-    expect run_command(command_line("--max-plan-bytes {afternoon.size}")).stdout == afternoon
-    result = run_command(command_line("--max-plan-bytes {afternoon.size - 1}"))
+  with_tool(standby: afternoon, () => {
+    expect run_command(command_line("{usual} --max-plan-bytes {afternoon.size}")).stdout
+      == afternoon
+    result = run_command(command_line("{usual} --max-plan-bytes {afternoon.size - 1}"))
     expect result.exit_code == 1 and result.stdout == ""
     expect result.stderr.contains("\nThe standby plan can't be used: it's over --max-plan-bytes\n")
   })
 }
 
 test "a standby that observes nothing is pointed out" {
-  with_standby(empty, () => {
-    result = run_command(command_line())
-    expect result.exit_code == 0 and result.stdout == empty
+  with_tool(standby: empty_plan, () => {
+    result = run_command(command_line(usual))
+    expect result.exit_code == 0 and result.stdout == empty_plan
     expect result.stderr.ends_with("\nThe chosen plan observes nothing.\n{chosen_line}")
   })
 }
 
 test "a standby can't add a line or a color to the report" {
-  with_standby(plan_text("x\n{chosen_line}\u{1b}[8m", "04:00", "06:00"), () => {
-    result = run_command(command_line())
+  with_tool(standby: plan_text("x\n{chosen_line}\u{1b}[8m", "04:00", "06:00"), () => {
+    result = run_command(command_line(usual))
     expect result.stderr.lines().size == 7 and not result.stderr.contains("\u{1b}")
   })
 }
 
 test "a scheduler that can't start isn't made up for by the standby, in any round" {
   penalty = each("0", "9")
-  with_standby(afternoon, () => {
+  with_tool(standby: afternoon, () => {
     Exec.register("planner", Script { runnable: false }, [penalty])
     message = "moontrials: can't start planner for penalty {penalty}: it isn't a program\n"
-    expect run_command(command_line("--refine 1 --up-to 9"))
+    expect run_command(command_line("{usual} --refine 1 --up-to 9"))
       == CommandResult { exit_code: 2, stderr: message }
   })
 }
 
 test "a standby that can't be written isn't a success" {
-  with_standby(afternoon, () => {
+  with_tool(standby: afternoon, () => {
     Exec.register("planner", Script { steps: [:sleep(1s)], code: 1 })
-    process = start_command(command_line())
+    process = start_command(command_line(usual))
     process.close_output()
     expect process.wait_for_exit(1m) == 3
   })
@@ -232,9 +215,9 @@ test "a standby that can't be written isn't a success" {
 test "whatever fails, the standby is printed only if it passes and no run's plan did" {
   contents = each(afternoon, moonlit())
   last_run = each(prints(modest(), after: 1s), Script { code: 1 })
-  with_standby(contents, () => {
+  with_tool(standby: contents, () => {
     Exec.register("planner", last_run, ["9"])
-    result = simulate(() => run_command(command_line("--refine 1 --up-to 9")))
+    result = simulate(() => run_command(command_line("{usual} --refine 1 --up-to 9")))
     expect modest().starts_with(result.stdout) or afternoon.starts_with(result.stdout)
     if result.exit_code is 1 | 2 { expect result.stdout == "" }
     if result.exit_code != 0 { return }

@@ -36,9 +36,17 @@ pub fn observe(target: Str, start: Str, end: Str) -> Observation {
   Observation { target, start: tonight_at(start), end: tonight_at(end) }
 }
 
-// What a scheduler prints for a plan with one observation.
+// What a scheduler prints for these observations.
+pub fn plan_of(observations: [Observation]) -> Text { json.encode(Plan { observations }) }
+
+// A plan with one observation.
 pub fn plan_text(target: Str, start: Str, end: Str) -> Text {
-  json.encode(Plan { observations: [observe(target, start, end)] })
+  plan_of([observe(target, start, end)])
+}
+
+// A plan with one observation, which ends on the next day.
+pub fn overnight_plan(target: Str, start: Str, end: Str) -> Text {
+  plan_of([Observation { target, start: tonight_at(start), end: tonight_at(end) + 24h }])
 }
 
 // It passes, and is worth 2 priority-hours.

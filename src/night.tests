@@ -1,10 +1,12 @@
+import server/scenarios
+import ./helpers { list_text, plan_text, target_text }
+import ./tool { run_plans, with_tool }
+
 const m42 = `{"name": "M42", "ra_deg": 83.82, "dec_deg": -5.39, "priority": 2.5,`
   + ` "airmass_limit": 2, "min_moon_deg": 30}`
 
-fn listing(targets: Str) -> Text {
-  times = `"start": "2027-01-14T19:00:00-07:00", "end": "2027-01-15T13:00:00Z"`
-  "\{{times}, \"targets\": [{targets}]}"
-}
+const dusk = "2027-01-14T19:00:00-07:00"
+const dawn = "2027-01-15T13:00:00Z"
 
 fn complaint(source: Str) -> Text {
   _ = Night.parse(source) catch e { return "{e}" }
@@ -12,7 +14,7 @@ fn complaint(source: Str) -> Text {
 }
 
 test "a list is read, with fields that only the scheduler knows" {
-  night = Night.parse(listing(m42.replace("}", `, "filter": "r"}`)))
+  night = Night.parse(list_text(dusk, dawn, [m42.replace("}", `, "filter": "r"}`)]))
   expect night.end - night.start == 11h
   expect night.targets["M42"] == Target {
     name: "M42",
@@ -36,12 +38,12 @@ test "a bad value is refused, and its field is named" {
     (": 30", `: "NaN"`, "min_moon_deg"),
     ("min_moon_deg", "min_moon", "min_moon_deg"),
   )
-  expect complaint(listing(m42.replace(good, bad))).contains("targets[0].{field}")
+  expect complaint(list_text(dusk, dawn, [m42.replace(good, bad)])).contains("targets[0].{field}")
 }
 
 // Returns the priority in millionths, or why it's refused.
 fn priority_read_from(number: Str) -> Text {
-  night = Night.parse(listing(m42.replace("2.5", number))) catch e {
+  night = Night.parse(list_text(dusk, dawn, [m42.replace("2.5", number)])) catch e {
     return "{e}".trim_prefix(`"targets[0].priority": `)
   }
 
@@ -99,10 +101,23 @@ test "any number is read as the nearest millionth, unless it's negative or too l
   expect priority_read_from("-{number}") == if is_zero { "0" } else { "can't be negative" }
 }
 
+test "a computed priority is rounded to six places, and scores are then compared exactly"
+    with scenarios {
+  priorities: List<Str> = ["0.666666", "0.6666666666666666", "0.666667", "0.6666674"]
+  plans = priorities.map(name => plan_text(name, "02:00", "05:00"))
+  targets = priorities.map(priority => target_text(name: priority, priority: priority))
+  list = list_text("2027-01-18T02:00:00Z", "2027-01-18T12:00:00Z", targets)
+  with_tool(list, () => {
+    result = run_plans(plans)
+    expect result.exit_code == 0 and result.stdout == plans[1]
+  })
+}
+
 test "a name can't have two sets of limits" {
-  expect complaint(listing("{m42}, {m42}")) == "the target M42 is listed twice"
+  expect complaint(list_text(dusk, dawn, [m42, m42])) == "the target M42 is listed twice"
 }
 
 test "a night can't run backward" {
-  expect complaint(listing(m42).replace("01-15", "01-14")).contains("has to end after it starts")
+  expect complaint(list_text(dusk, "2027-01-14T13:00:00Z", [m42]))
+    .contains("has to end after it starts")
 }

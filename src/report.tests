@@ -1,6 +1,5 @@
-import json
-import ./helpers { kitt_peak, modest, observe, tonight }
-import ./plan { Observation, Plan }
+import ./helpers { kitt_peak, modest, observe, plan_of, tonight }
+import ./plan { Observation }
 import ./runs { Ending, Run }
 
 const too_short = "The chosen penalty is the largest tried, so the range may be too short."
@@ -11,7 +10,7 @@ fn report_of(ended: [Run]) -> Text {
 }
 
 fn report_on(observations: [Observation]) -> Text {
-  run = Run { penalty: 1, ending: :finished(json.encode(Plan { observations }).into_bytes()) }
+  run = Run { penalty: 1, ending: :finished(plan_of(observations).into_bytes()) }
   report_of([run]).trim_end()
 }
 

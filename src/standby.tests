@@ -1,7 +1,7 @@
 // These tests run the real main with a standby, and scripted schedulers.
 import exec { Script }
 import server/scenarios { CommandResult, run_command, start_command }
-import ./helpers { empty_plan, modest, moonlit, plan_text, target_list }
+import ./helpers { empty_plan, modest, moonlit, observe, plan_of, plan_text, target_list }
 import ./tool { command_line, prints, started, verdicts, with_tool }
 
 with scenarios
@@ -134,10 +134,7 @@ test "the standby isn't a leader, so the search widens until a run passes" {
 }
 
 test "a standby that's missing, isn't a plan or fails the recheck can't be used" {
-  twice = modest().replace(
-    "}]",
-    `},{"target":"M81","start":"2027-01-18T05:00:00Z","end":"2027-01-18T07:00:00Z"}]`,
-  )
+  twice = plan_of([observe("M42", "04:00", "06:00"), observe("M81", "05:00", "07:00")])
   (contents, reason): (Text?, Str) = each(
     (none, "afternoon.json: no such file or folder"),
     (some(""), "it isn't a plan: "),

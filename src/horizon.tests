@@ -1,7 +1,7 @@
-// These tests give the real main a target list and some plans, and see which it chooses.
+// These tests give the real main plans that observe while the sun is up, or the target is down.
 import server/scenarios
 import ./earth { Site }
-import ./helpers { kitt_peak, list_text, plan_text, target_text }
+import ./helpers { kitt_peak, list_text, overnight_plan, plan_text, target_text }
 import ./tool { run_plans, verdicts, with_tool }
 
 with scenarios
@@ -32,7 +32,7 @@ test "twilight is allowed, but daylight isn't, even between two dark ends" {
   list = list_text("2027-01-18T00:00:00Z", "2027-01-19T04:00:00Z", [target_text("Polaris")])
   with_tool(list, () => {
     result = run_plans([
-      plan_text("Polaris", "13:00", "02:00").replace("18T02", "19T02"),
+      overnight_plan("Polaris", "13:00", "02:00"),
       plan_text("Polaris", "10:00", "15:00"),
       plan_text("Polaris", "01:00", "03:00"),
       plan_text("Polaris", "02:00", "03:00"),
@@ -47,25 +47,14 @@ test "twilight is allowed, but daylight isn't, even between two dark ends" {
   })
 }
 
-test "a computed priority is rounded to six places, and scores are then compared exactly" {
-  priorities: List<Str> = ["0.666666", "0.6666666666666666", "0.666667", "0.6666674"]
-  plans = priorities.map(name => plan_text(name, "02:00", "05:00"))
-  targets = priorities.map(priority => target_text(name: priority, priority: priority))
-  list = list_text("2027-01-18T02:00:00Z", "2027-01-18T12:00:00Z", targets)
-  with_tool(list, () => {
-    result = run_plans(plans)
-    expect result.exit_code == 0 and result.stdout == plans[1]
-  })
-}
-
 test "a target that sets isn't paid for the night, but one that only dips past its limit is" {
   targets: List<Text> = [
     target_text("Sets", "2", 300.0, 28.0),
     target_text("Dips", "1", 300.0, 40.0),
   ]
   plans: List<Text> = [
-    plan_text("Sets", "16:30", "08:00").replace("18T08", "19T08"),
-    plan_text("Dips", "16:30", "08:00").replace("18T08", "19T08"),
+    overnight_plan("Sets", "16:30", "08:00"),
+    overnight_plan("Dips", "16:30", "08:00"),
     plan_text("Sets", "16:30", "17:30"),
   ]
   list = list_text("2027-01-18T16:00:00Z", "2027-01-19T08:00:00Z", targets)

@@ -8,8 +8,8 @@ import ./priorities { Priority }
 import ./recheck { Fault, Measured, Rejection }
 import ./runs { Failure }
 import ./search { Outcome }
-import ./standby { Flaw, Standby }
-import ./trials { Passed, Trial }
+import ./standby { Standby }
+import ./trials { Flaw, Passed, Trial }
 
 // There's a `standby` only if it was needed. All text from a scheduler goes through format_table,
 // which replaces its control characters.
@@ -30,9 +30,8 @@ pub fn text(outcome: Outcome, shows_rounds: Bool, standby: Standby? = none) -> T
     return report
   }
 
-  if standby is some(:unusable(flaw)) {
-    reason = printf.replace_control_chars(flaw_text(flaw))
-    report.add("\nThe standby plan can't be used: {reason}\n")
+  if standby is some(consulted) and standby_problem(consulted) is some(problem) {
+    report.add("\nThe standby plan can't be used: {printf.replace_control_chars(problem)}\n")
   }
 
   if comparison.winner is some(winner) { report.add("\n{chosen_text(winner.passed)}") }
@@ -43,12 +42,12 @@ pub fn text(outcome: Outcome, shows_rounds: Bool, standby: Standby? = none) -> T
   report
 }
 
-fn flaw_text(flaw: Flaw) -> Text {
-  match flaw {
+fn standby_problem(standby: Standby) -> Text? {
+  match standby {
+    :usable(_) => none
     :unreadable(reason) => reason
     :too_large => "it's over --max-plan-bytes"
-    :not_a_plan(reason) => "it isn't a plan: {reason}"
-    :rejected(rejection) => rejection_text(rejection)
+    :flawed(flaw) => flaw_text(flaw, :sentence)
   }
 }
 
@@ -70,9 +69,18 @@ fn trial_row(trial: Trial, is_chosen: Bool) -> List<Text> {
   match trial.verdict {
     :passed(passed) => [penalty, hours(passed.score), if is_chosen { "chosen" } else { "passed" }]
     :run_failed(failure) => [penalty, "-", failure_text(failure) + last_words]
-    :not_a_plan(reason) => [penalty, "-", "not a plan: {reason}{last_words}"]
-    :rejected(rejection) => [penalty, "-", "rejected: {rejection_text(rejection)}"]
+    :flawed(flaw) => [penalty, "-", flaw_text(flaw, :row(last_words))]
   }
+}
+
+// A run's flaw is told in its row of the table, and the standby's at the end of a sentence.
+type Wording = row(last_words: Text) | sentence
+
+table flaw_text(flaw: Flaw, wording: Wording) -> Text {
+  :not_a_plan(reason)  | :row(last_words) => "not a plan: {reason}{last_words}"
+  :not_a_plan(reason)  | :sentence        => "it isn't a plan: {reason}"
+  :rejected(rejection) | :row(_)          => "rejected: {rejection_text(rejection)}"
+  :rejected(rejection) | :sentence        => rejection_text(rejection)
 }
 
 fn rejection_text(rejection: Rejection) -> Text {

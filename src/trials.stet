@@ -11,11 +11,10 @@ import ./runs { Failure, Run }
 // `output` is the plan just as the scheduler printed it.
 pub data Passed { output: List<u8>, measured: List<Measured>, score: Score }
 
-pub type Verdict =
-  | passed(Passed)
-  | run_failed(Failure)
-  | not_a_plan(reason: Text)
-  | rejected(Rejection)
+// What's wrong with a plan, whether it's a run's or the standby.
+pub type Flaw = not_a_plan(reason: Text) | rejected(Rejection)
+
+pub type Verdict = passed(Passed) | run_failed(Failure) | flawed(Flaw)
 
 pub type Round = Int where it >= 0, "can't be negative"
 
@@ -47,14 +46,14 @@ pub spec fn plan_merit(output: [u8], night: Night, site: Site) -> Int? {
 }
 
 // Fails unless this is a plan that passes. No plan is chosen without going through here.
-pub fn check_plan(output: [u8], night: Night, site: Site) -> Passed {
+pub fn check_plan(output: [u8], night: Night, site: Site) -> Passed fails Flaw {
   claim succeeds == (plan_merit(output, night, site) is not none)
   claim if succeeds {
     result.output == output and plan_merit(output, night, site) == result.score
   }
 
-  plan = json.decode<Plan>(output)
-  measured = recheck.recheck(plan, night, site)
+  plan = json.decode<Plan>(output) catch e { fail Flaw.not_a_plan("{e}") }
+  measured = recheck.recheck(plan, night, site) catch rejection { fail Flaw.rejected(rejection) }
   Passed { output, measured, score: plan.score(night) }
 }
 
@@ -67,16 +66,8 @@ fn judge(run: Run, night: Night, site: Site) -> Verdict {
 
   match run.ending {
     :failed(failure) => :run_failed(failure)
-    :finished(output) => {
-      passed = check_plan(output, night, site) catch e {
-        return match e {
-          json.Error(error) => :not_a_plan("{error}")
-          Rejection(rejection) => :rejected(rejection)
-        }
-      }
-
-      :passed(passed)
-    }
+    :finished(output) =>
+      :passed(check_plan(output, night, site) catch flaw { return :flawed(flaw) })
   }
 }
 

@@ -7,7 +7,7 @@ fn verdict_on(output: [u8]) -> Verdict { judge(printing(0, output), tonight(), k
 
 test "the scheduler's own numbers are ignored, whether they're too good or too bad" {
   flattering = plan_text("M45", "04:00", "05:00").replace(`"start"`, `"moon_deg":90,"start"`)
-  expect verdict_on(flattering) is :rejected(Rejection { fault: :near_moon(_, _, _), .. })
+  expect verdict_on(flattering) is :flawed(:rejected(Rejection { fault: :near_moon(_, _, _), .. }))
 
   modest = plan_text("M42", "04:00", "05:00").replace(`"start"`, `"airmass":9,"start"`)
   expect verdict_on(modest) is :passed(passed) and passed.output == modest.bytes
@@ -15,7 +15,7 @@ test "the scheduler's own numbers are ignored, whether they're too good or too b
 
 test "output that's cut short, or could be read in two ways, isn't a plan" {
   good = plan_text("M42", "04:00", "05:00")
-  for size in 0..good.size { expect verdict_on(good[..size]) is :not_a_plan(_) }
+  for size in 0..good.size { expect verdict_on(good[..size]) is :flawed(:not_a_plan(_)) }
 
   expect verdict_on(
     each(
@@ -25,8 +25,8 @@ test "output that's cut short, or could be read in two ways, isn't a plan" {
       good.replace(`"target"`, `"target":"M45","target"`),
       good.replace("Z", ""),
     )
-  ) is :not_a_plan(_)
-  expect verdict_on([0x80]) is :not_a_plan(_)
+  ) is :flawed(:not_a_plan(_))
+  expect verdict_on([0x80]) is :flawed(:not_a_plan(_))
 }
 
 // What a run may do, and the priority-hours that it's worth by hand.

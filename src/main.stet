@@ -3,6 +3,7 @@ import cli
 import io
 import system
 import unix
+import ./choice { choose, needs_standby }
 import ./earth { Latitude, Longitude, Site }
 import ./night { Night, is_read_from }
 import ./penalties { Penalty, Range, Step, penalty_text }
@@ -110,7 +111,9 @@ fn run_trials(options: Options) {
           or (no_run_is_worth_anything(listed, options.site())
             and (no_run_passes(listed, options.site())
               or is_worth_anything(printed, listed, options.site()))
-            and any Standby.read(_, _, _, _) returned :usable(spare) { printed == spare.output })
+            and any Standby.read(_, _, _, _) returned :usable(standby) {
+              printed == standby.output
+            })
       }
     }
   }
@@ -129,8 +132,8 @@ fn run_trials(options: Options) {
         or is_worth_anything(printed, listed, options.site())
         or (Standby.read called
           and every Standby.read(_, _, _, _) returned standby {
-            if standby is :usable(spare) {
-              not is_worth_anything(spare.output, listed, options.site())
+            if standby is :usable(plan) {
+              not is_worth_anything(plan.output, listed, options.site())
             }
           })
     }
@@ -236,15 +239,16 @@ fn run_trials(options: Options) {
   }
 
   winner = outcome.comparison.winner
-  var fallback: Standby? = none
-  if standby.is_needed(winner) and options.standby is some(file) {
-    fallback = Standby.read(file.path(), options.max_plan_bytes, night, site)
+  var standby: Standby? = none
+  if needs_standby(winner) and options.standby is some(file) {
+    standby = Standby.read(file.path(), options.max_plan_bytes, night, site)
   }
 
-  reported = Stderr.write(report.text(outcome, shows_rounds: options.refine > 0, standby: fallback))
+  choice = choose(winner, standby)
+  reported = Stderr.write(report.text(outcome, standby, choice, shows_rounds: options.refine > 0))
 
-  chosen = fallback?.plan_in_place_of(winner) else winner?.passed else fail Problem.no_plan
-  io.write_stdout(chosen.output) catch e { fail Problem.output_lost("plan", "{e}") }
+  chosen = choice else fail Problem.no_plan
+  io.write_stdout(chosen.plan.output) catch e { fail Problem.output_lost("plan", "{e}") }
 
   // Only the report shows that some runs were killed, so losing it isn't a success.
   if reported is :failed(cause) { fail Problem.output_lost("report", "{cause}") }

@@ -2,44 +2,46 @@
 import printf
 import time
 import unicode
-import ./penalties { Penalty, penalty_text }
+import ./choice { Choice, Source }
+import ./penalties { penalty_text }
 import ./plan { Score }
 import ./priorities { Priority }
 import ./recheck { Fault, Measured, Rejection }
 import ./runs { Failure }
 import ./search { Outcome }
 import ./standby { Standby }
-import ./trials { Flaw, Passed, Trial }
+import ./trials { Comparison, Flaw, Passed, Trial }
 
 // There's a `standby` only if it was needed. All text from a scheduler goes through format_table,
 // which replaces its control characters.
-pub fn text(outcome: Outcome, shows_rounds: Bool, standby: Standby? = none) -> Text {
-  comparison = outcome.comparison
-  spare = standby?.plan_in_place_of(comparison.winner)
-  chosen_penalty = if spare is none { comparison.winner?.penalty } else { none }
-  var report = trials_table(comparison.trials, chosen_penalty, shows_rounds)
+pub fn text(outcome: Outcome, standby: Standby?, choice: Choice?, shows_rounds: Bool) -> Text {
+  var report = trials_table(outcome.comparison.trials, choice?.source, shows_rounds)
   if shows_rounds {
     prospect = if outcome.has_more { "more rounds may help" } else { "nothing left to try" }
     report.add("Search ended after round {outcome.last_round}: {prospect}.\n")
-  }
-
-  if spare is some(passed) {
-    lacking = if comparison.winner is none { "that passes" } else { "that's worth anything" }
-    report.add("\n{chosen_text(passed)}")
-    report.add("No run made a plan {lacking}, so the standby plan was chosen.\n")
-    return report
   }
 
   if standby is some(consulted) and standby_problem(consulted) is some(problem) {
     report.add("\nThe standby plan can't be used: {printf.replace_control_chars(problem)}\n")
   }
 
-  if comparison.winner is some(winner) { report.add("\n{chosen_text(winner.passed)}") }
-  if comparison.is_won_by_largest() {
-    report.add("The chosen penalty is the largest tried, so the range may be too short.\n")
+  if choice is some(chosen) {
+    report.add("\n{chosen_text(chosen.plan)}{closing_line(chosen.source, outcome.comparison)}")
   }
 
   report
+}
+
+fn closing_line(source: Source, comparison: Comparison) -> Text {
+  match source {
+    :run(_) if comparison.is_won_by_largest() =>
+      "The chosen penalty is the largest tried, so the range may be too short.\n"
+    :run(_) => ""
+    :standby => {
+      lacking = if comparison.winner is none { "that passes" } else { "that's worth anything" }
+      "No run made a plan {lacking}, so the standby plan was chosen.\n"
+    }
+  }
 }
 
 fn standby_problem(standby: Standby) -> Text? {
@@ -51,11 +53,11 @@ fn standby_problem(standby: Standby) -> Text? {
   }
 }
 
-fn trials_table(tried: [Trial], chosen_penalty: Penalty?, shows_rounds: Bool) -> Text {
+fn trials_table(tried: [Trial], chosen: Source?, shows_rounds: Bool) -> Text {
   var rows: List<List<Text>> = [["penalty", "priority-hours", "result"]]
   if shows_rounds { rows[0].insert(1, "round") }
   for trial in tried {
-    var row = trial_row(trial, is_chosen: chosen_penalty == trial.penalty)
+    var row = trial_row(trial, is_chosen: chosen == :run(trial.penalty))
     if shows_rounds { row.insert(1, "{trial.round}") }
     rows.push(row)
   }

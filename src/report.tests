@@ -1,3 +1,4 @@
+import ./choice { choose }
 import ./helpers { kitt_peak, modest, observe, plan_of, tonight }
 import ./plan { Observation }
 import ./runs { Ending, Run }
@@ -6,7 +7,8 @@ const too_short = "The chosen penalty is the largest tried, so the range may be 
 
 fn report_of(ended: [Run]) -> Text {
   comparison = trials.compare(ended, tonight(), kitt_peak)
-  text(Outcome { comparison, last_round: 0, has_more: false }, shows_rounds: false)
+  outcome = Outcome { comparison, last_round: 0, has_more: false }
+  text(outcome, none, choose(outcome.comparison.winner, none), shows_rounds: false)
 }
 
 fn report_on(observations: [Observation]) -> Text {

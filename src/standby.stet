@@ -2,7 +2,7 @@
 import io
 import ./earth { Site }
 import ./night { Night }
-import ./trials { Flaw, Passed, Winner, plan_merit }
+import ./trials { Flaw, Passed, plan_merit }
 
 pub type Standby = usable(Passed) | unreadable(reason: Text) | too_large | flawed(Flaw)
 
@@ -24,15 +24,4 @@ pub fn Standby.read(path: Path, max_bytes: Int, night: Night, site: Site) -> Sta
   }
 
   :usable(trials.check_plan(source, night, site) catch flaw { return :flawed(flaw) })
-}
-
-pub fn is_needed(winner: Winner?) -> Bool {
-  best = winner else return true
-  best.passed.score <= 0
-}
-
-// Returns the standby's plan, if that's the one to choose. A tie at 0 goes to the run.
-pub fn Standby.plan_in_place_of(self, winner: Winner?) -> read Passed? {
-  :usable(spare) = self else return none
-  if winner is none or (is_needed(winner) and spare.score > 0) { spare } else { none }
 }

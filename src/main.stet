@@ -1,18 +1,20 @@
 // Reads the command line and the target list, runs the trials, and prints the chosen plan.
+part main_specs
+
 import cli
 import io
 import system
 import unix
-import ./choice { choose, needs_standby }
+import ./choice { Choice, choose, needs_standby }
 import ./earth { Latitude, Longitude, Site }
 import ./night { Night, is_read_from }
 import ./penalties { Penalty, Range, Step, penalty_text }
 import ./report
 import ./runs { Limits, Positive }
 import ./scheduler
-import ./search { Search, ended_runs }
+import ./search { Outcome, Search, ended_runs }
 import ./standby { Standby }
-import ./trials { Round }
+import ./trials { Round, Winner }
 
 type Timeout = Duration where it > 0s, "has to be over 0s"
 
@@ -53,6 +55,72 @@ Options is cli.Cli {
 
 type Problem = bad_setup(Text) | no_plan | output_lost(what: Text, why: Text)
 
+fn run_trials(options: Options) {
+  // What's printed is the best plan of all the runs, or else the standby as a last resort. Wherever
+  // it came from, it keeps tonight's limits.
+  claim before io.write_stdout(printed) {
+    is_best_of_the_runs(printed, options.site()) or is_last_resort(printed, options.site())
+  }
+
+  claim before io.write_stdout(printed) { passes_tonight(printed, options.site()) }
+
+  // The standby isn't read until the search has ended with nothing of worth, so it can't sway it.
+  // But the telescope isn't left idle, or with no plan, while the standby would do better.
+  claim before Standby.read(_, _, night, site) {
+    Search.run returned _ and no_run_is_worth_anything(night, site)
+  }
+
+  claim before io.write_stdout(printed) {
+    options.standby is none or wastes_no_standby(printed, options.site())
+  }
+
+  claim if fails :no_plan and options.standby is not none {
+    Standby.read called and Standby.read never returned :usable(_)
+  }
+
+  // Success means that the report and one plan were written in full. Once the search is over, only
+  // a failed write can keep a plan that passes from being printed.
+  claim io.write_stdout.calls.size <= 1
+  claim if succeeds {
+    io.write_stdout returned _ and Stderr.write called and Stderr.write never returned :failed(_)
+  }
+
+  claim if fails :no_plan { has_searched_in_vain(options.site()) }
+  claim if fails :bad_setup(_) { Search.run never returned _ }
+  claim if fails :output_lost(_, _) { io.write_stdout called }
+
+  // Each step is given these options and the list that was read, and nothing goes around a step.
+  claim before set_up(given) { identical(given, options) }
+  claim before run_search(given, night) { identical(given, options) and is_as_read(night) }
+  claim before consult_standby(given, night, _) { identical(given, options) and is_as_read(night) }
+  claim run_search.calls.size <= 1
+  claim never uses read_night except [set_up]
+  claim never uses programs except [run_search]
+  claim never uses Standby.read except [consult_standby]
+  claim never uses files except [check_shareable, read_night, runs.start, Standby.read]
+  claim never uses Stdout except [io.write_stdout]
+
+  night = set_up(options)
+  outcome = run_search(options, night)
+  standby = consult_standby(options, night, outcome.comparison.winner)
+  choice = choose(outcome.comparison.winner, standby)
+  deliver(report.text(outcome, standby, choice, shows_rounds: options.refine > 0), choice)
+}
+
+// Checks what can be checked before anything runs, and returns the night's list.
+fn set_up(options: Options) -> Night {
+  claim before read_night(file) { identical(file, options.targets) }
+
+  arguments = options.arguments.texts()
+  if not scheduler.passes_penalty(arguments) {
+    fail Problem.bad_setup(`one of the scheduler's arguments has to contain {penalty}`)
+  }
+
+  if scheduler.passes_targets(arguments) { check_shareable(options.targets) }
+
+  read_night(options.targets)
+}
+
 fn read_night(file: cli.File) -> Night {
   claim if succeeds {
     any io.read(path, _) returned source {
@@ -76,117 +144,13 @@ fn check_shareable(file: cli.File) {
   }
 }
 
-// What the astronomer asked for. The code builds these itself, so that the claims can check it.
-spec fn Options.search(self) -> Search {
-  Search { range: Range { first: @from, last: @to, step: @step }, rounds: @refine, up_to: @up_to }
-}
-
-spec fn Options.site(self) -> Site { Site { latitude: @latitude, longitude: @longitude } }
-
-spec fn no_run_passes(night: Night, site: Site) -> Bool {
-  every run in ended_runs() { trials.merit(run, night, site) is none }
-}
-
-spec fn is_worth_anything(output: [u8], night: Night, site: Site) -> Bool {
-  trials.plan_merit(output, night, site) is some(score) and score > 0
-}
-
-spec fn no_run_is_worth_anything(night: Night, site: Site) -> Bool {
-  every run in ended_runs() {
-    if trials.merit(run, night, site) is some(score) { score <= 0 }
-  }
-}
-
-fn run_trials(options: Options) {
-  // What's printed is the best plan of all the runs of a whole search, by this target list and at
-  // this site. It can only be the standby if none of them passes, or if it's worth something and
-  // none of them is.
-  claim never uses Stdout except [io.write_stdout]
-  claim before io.write_stdout(printed) {
-    any read_night(_) returned listed {
-      any Search.run(_, _, _, _, _) returned found {
-        (found.comparison.winner is some(best)
-            and printed == best.passed.output
-            and trials.is_best(best, ended_runs(), listed, options.site()))
-          or (no_run_is_worth_anything(listed, options.site())
-            and (no_run_passes(listed, options.site())
-              or is_worth_anything(printed, listed, options.site()))
-            and any Standby.read(_, _, _, _) returned :usable(standby) {
-              printed == standby.output
-            })
-      }
-    }
-  }
-
-  // Wherever a plan came from, the telescope never gets one that breaks tonight's limits.
-  claim before io.write_stdout(printed) {
-    any read_night(_) returned listed {
-      trials.plan_merit(printed, listed, options.site()) is not none
-    }
-  }
-
-  // Nor does it get one that's worth nothing, while there's a standby that's worth something.
-  claim before io.write_stdout(printed) {
-    any read_night(_) returned listed {
-      options.standby is none
-        or is_worth_anything(printed, listed, options.site())
-        or (Standby.read called
-          and every Standby.read(_, _, _, _) returned standby {
-            if standby is :usable(plan) {
-              not is_worth_anything(plan.output, listed, options.site())
-            }
-          })
-    }
-  }
-
-  // The standby is the one that --standby names, and is judged as the runs are.
-  claim before Standby.read(path, max_bytes, judged_by, place) {
-    options.standby is some(file)
-      and identical(path, file.path())
-      and max_bytes == options.max_plan_bytes
-      and identical(place, options.site())
-      and last read_night returned listed
-      and identical(judged_by, listed)
-  }
-
-  // It isn't even read until the search has ended with nothing of worth, so it can't sway it.
-  claim never uses files except [check_shareable, read_night, runs.start, Standby.read]
-  claim before Standby.read(_, _, judged_by, place) {
-    Search.run returned _ and no_run_is_worth_anything(judged_by, place)
-  }
-
-  // The search is the one that was asked for, and its leaders are judged as the printed plan is.
+fn run_search(options: Options, night: Night) -> Outcome {
+  // There's one search, as it was asked for, and nothing else is run.
+  claim Search.run.calls.size <= 1
+  claim never uses programs except [Search.run]
   claim before Search.run(asked, _, judged_by, place, _) {
-    asked == options.search()
-      and identical(place, options.site())
-      and last read_night returned listed
-      and identical(judged_by, listed)
+    asked == options.search() and identical(place, options.site()) and identical(judged_by, night)
   }
-
-  // Success means that the report and one plan were written in full.
-  claim io.write_stdout.calls.size <= 1
-  claim if succeeds {
-    io.write_stdout returned _ and Stderr.write called and Stderr.write never returned :failed(_)
-  }
-
-  // It only says that no plan passes once the search is over.
-  claim if fails :no_plan {
-    any read_night(_) returned listed {
-      Search.run returned _ and no_run_passes(listed, options.site())
-    }
-  }
-
-  // Nor does it give up while there's a standby that can be used.
-  claim if fails :no_plan and options.standby is not none {
-    Standby.read called and Standby.read never returned :usable(_)
-  }
-
-  // Once the search is over, only a failed write can keep a plan that passes from being printed.
-  claim if fails :bad_setup(_) { Search.run never returned _ }
-  claim if fails :output_lost(_, _) { io.write_stdout called }
-
-  // The target list is the one that --targets names.
-  claim before read_night(file) { identical(file, options.targets) }
 
   // The limits are those on the command line.
   claim before Search.run(_, given, _, _, _) {
@@ -199,7 +163,7 @@ fn run_trials(options: Options) {
   }
 
   // Each run's command is filled in with its own penalty, and with the list and the site that its
-  // plan will be judged by. Nothing else is run.
+  // plan will be judged by.
   claim before runs.start(penalty, command) {
     last scheduler.command(penalty: penalty) returned filled and identical(filled, command)
   }
@@ -210,19 +174,8 @@ fn run_trials(options: Options) {
       and identical(place, options.site())
   }
 
-  claim never uses programs except [runs.run_all]
-  claim never uses programs except [Search.run]
-  claim Search.run.calls.size <= 1
-
   arguments = options.arguments.texts()
-  if not scheduler.passes_penalty(arguments) {
-    fail Problem.bad_setup(`one of the scheduler's arguments has to contain {penalty}`)
-  }
-
-  if scheduler.passes_targets(arguments) { check_shareable(options.targets) }
-
-  night = read_night(options.targets)
-  site = Site { latitude: options.latitude, longitude: options.longitude }
+  site = site_of(options)
   range = Range { first: options.from, last: options.to, step: options.step }
   limits = Limits {
     jobs: options.jobs else Process.cpu_count(),
@@ -231,21 +184,37 @@ fn run_trials(options: Options) {
   }
 
   request = Search { range, rounds: options.refine, up_to: options.up_to }
-  outcome = request.run(limits, night, site, penalty => {
+  request.run(limits, night, site, penalty => {
     scheduler.command(options.scheduler.setting(), arguments, options.targets.path(), site, penalty)
   }) catch e {
     name = options.scheduler.text()
     fail Problem.bad_setup("can't start {name} for penalty {penalty_text(e.penalty)}: {e.reason}")
   }
+}
 
-  winner = outcome.comparison.winner
-  var standby: Standby? = none
-  if needs_standby(winner) and options.standby is some(file) {
-    standby = Standby.read(file.path(), options.max_plan_bytes, night, site)
+// Returns none unless there's a standby, and it's needed.
+fn consult_standby(options: Options, night: Night, winner: Winner?) -> Standby? {
+  // It's the one that --standby names, and is judged as the runs are.
+  claim before Standby.read(path, max_bytes, judged_by, place) {
+    options.standby is some(file)
+      and identical(path, file.path())
+      and max_bytes == options.max_plan_bytes
+      and identical(place, options.site())
+      and identical(judged_by, night)
   }
 
-  choice = choose(winner, standby)
-  reported = Stderr.write(report.text(outcome, standby, choice, shows_rounds: options.refine > 0))
+  if not needs_standby(winner) { return none }
+  file = try options.standby
+  Standby.read(file.path(), options.max_plan_bytes, night, site_of(options))
+}
+
+fn site_of(options: Options) -> Site {
+  Site { latitude: options.latitude, longitude: options.longitude }
+}
+
+// Prints the report, and then the chosen plan.
+fn deliver(report_text: Str, choice: Choice?) {
+  reported = Stderr.write(report_text)
 
   chosen = choice else fail Problem.no_plan
   io.write_stdout(chosen.plan.output) catch e { fail Problem.output_lost("plan", "{e}") }

@@ -70,6 +70,8 @@ pub fn Search.run(
     }
   }
 
+  // Every scheduler is run as part of a round, and so is held to these limits.
+  claim never uses programs except [runs.run_all]
   claim before runs.run_all(_, given, _) { given == limits }
 
   // It ends after the last round that's allowed, or sooner just if nothing is due.

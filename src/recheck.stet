@@ -4,9 +4,13 @@ import ./night { Night, Target }
 import ./plan { Observation, Plan, booked_micros, fit_in_the_time, is_one_at_a_time }
 import ./sky
 
-// How often the sky is looked at during an observation. The moon moves at most half an arcminute
-// from the nearest look. For a target outside its disk, the separation then can't dip 0.0002
-// degrees below the least that was seen.
+// How often the moon, the sun and the target's height are looked at during an observation. Its ends
+// aren't enough: between them the moon can pass the target, a whole day can go by, or the target
+// can set and rise again.
+//
+// The moon moves at most half an arcminute from the nearest look, so for a target outside its disk
+// the separation can't dip 0.0002 degrees below the least that was seen. The sun or a target that
+// crosses the horizon and comes back between two looks can only have grazed it.
 const look_interval = 1m
 
 pub type Fault =
@@ -69,7 +73,8 @@ spec fn stays_up(target: Target, site: Site, start: Moment, end: Moment) -> Bool
   }
 }
 
-// Fails with the first fault that it finds.
+// Fails with the first fault that it finds. The report gives only that one, so a user sees the
+// order of the checks here and in `check_sky`.
 pub fn recheck(plan: Plan, night: Night, site: Site) -> List<Measured> fails Rejection {
   claim succeeds == is_sound(plan, night, site)
 
@@ -94,7 +99,7 @@ pub fn recheck(plan: Plan, night: Night, site: Site) -> List<Measured> fails Rej
 
     proof fit_in_the_time(plan.observations[..=at], night.start, night.end)
 
-    measured.push(measure(observation, night, site) catch fault {
+    measured.push(check_sky(observation, night, site) catch fault {
       fail Rejection { observation, fault }
     })
   }
@@ -109,23 +114,31 @@ fn check_booking(observation: Observation, night: Night) {
   if observation.start < night.start or observation.end > night.end { fail Fault.outside_night }
 }
 
-fn measure(observation: Observation, night: Night, site: Site) -> Measured {
+// Returns the recomputed numbers, or fails with the first fault in this order:
+// 1. The airmass at the start, and then at the end.
+// 2. The moon at the end, and then minute by minute.
+// 3. Daylight minute by minute, and then at the end.
+// 4. The horizon minute by minute. The end needs no look, since it had an airmass.
+fn check_sky(observation: Observation, night: Night, site: Site) -> Measured {
   require night.targets.has(observation.target)
   require night.start <= observation.start < observation.end <= night.end
   claim succeeds == is_allowed(observation, night, site)
   claim sky.moon_separation.calls.size <= (observation.end - observation.start) / 1m + 2
 
   target = night.targets[observation.target]
-  measured = Measured {
-    observation,
-    start_airmass: checked_airmass(target, site, observation.start),
-    end_airmass: checked_airmass(target, site, observation.end),
-    moon_deg: least_separation(target, site, observation.start, observation.end),
-  }
+  (start, end) = (observation.start, observation.end)
+  start_airmass = checked_airmass(target, site, start)
+  end_airmass = checked_airmass(target, site, end)
+  moon_deg = least_separation(target, site, start, end)
+  check_stays_dark(site, start, end)
+  check_stays_up(target, site, start, end)
 
-  check_stays_dark(site, observation.start, observation.end)
-  check_stays_up(target, site, observation.start, observation.end)
-  measured
+  Measured { observation, start_airmass, end_airmass, moon_deg }
+}
+
+// Looks at the start, and at each whole minute after it. That only includes the end if it's one.
+inline fn each_minute(start: Moment, end: Moment, look: fn(Moment) fails Fault) {
+  for step in 0..=(end - start) / look_interval { look(start + step * look_interval) }
 }
 
 fn checked_airmass(target: Target, site: Site, at: Moment) -> F64 {
@@ -134,17 +147,13 @@ fn checked_airmass(target: Target, site: Site, at: Moment) -> F64 {
   fail Fault.high_airmass(at, airmass, target.airmass_limit)
 }
 
-// The ends aren't enough, since the moon can pass a target and be far enough away again by the end.
 fn least_separation(target: Target, site: Site, start: Moment, end: Moment) -> F64 {
   require start < end
   claim succeeds == stays_clear_of_moon(target, site, start, end)
   claim sky.moon_separation.calls.size <= (end - start) / 1m + 2
 
   var least = checked_separation(target, site, end)
-  for step in 0..=(end - start) / look_interval {
-    least = min(least, checked_separation(target, site, start + step * look_interval))
-  }
-
+  each_minute(start, end, at => least = min(least, checked_separation(target, site, at)))
   least
 }
 
@@ -154,12 +163,11 @@ fn checked_separation(target: Target, site: Site, at: Moment) -> F64 {
   fail Fault.near_moon(at, degrees, target.min_moon_deg)
 }
 
-// The ends aren't enough, since a whole day may lie between them.
 fn check_stays_dark(site: Site, start: Moment, end: Moment) {
   require start < end
   claim succeeds == stays_dark(site, start, end)
 
-  for step in 0..=(end - start) / look_interval { check_dark(site, start + step * look_interval) }
+  each_minute(start, end, at => check_dark(site, at))
   check_dark(site, end)
 }
 
@@ -168,13 +176,11 @@ fn check_dark(site: Site, at: Moment) {
   fail Fault.daylight(at)
 }
 
-// The end was looked at for its airmass, but a target can set and rise again before then.
 fn check_stays_up(target: Target, site: Site, start: Moment, end: Moment) {
   require start < end
   claim succeeds == stays_up(target, site, start, end)
 
-  for step in 0..=(end - start) / look_interval {
-    at = start + step * look_interval
+  each_minute(start, end, at => {
     if sky.airmass(site, target.star(), at) is none { fail Fault.below_horizon(at) }
-  }
+  })
 }

@@ -72,7 +72,7 @@ test "the moon counts in the middle of an observation" {
   }
 
   expect least > 0.25
-  expect is_near(measure(long, night, kitt_peak).moon_deg, least, within: 0.0002)
+  expect is_near(check_sky(long, night, kitt_peak).moon_deg, least, within: 0.0002)
 }
 
 // Returns a target that the moon passes at this moment, that many degrees to one side.
@@ -151,4 +151,29 @@ test "the sun counts at the start, and at an end that isn't a whole minute after
   end = tonight_at("14:30") + 55s
   late = Observation { target: "M81", start: tonight_at("14:00"), end }
   expect fault_in([late], night) == :daylight(end)
+}
+
+// At this site the target sets at about 22:40, and the sun is up from 08:51 to about 15:30.
+test "the height at the ends is reported first, then the moon, then daylight, then setting" {
+  site = Site { latitude: 60.0, longitude: 0.0 }
+  long = Observation { target: "M45", start: tonight_at("16:30"), end: tonight_at("16:30") + 24h }
+  var night = Night { ..tonight(), end: long.end }
+  night.targets["M45"] = Target {
+    ..night.targets["M45"],
+    ra_deg: 300.0,
+    dec_deg: 28.0,
+    airmass_limit: 1.01,
+    min_moon_deg: 180.0,
+  }
+
+  expect fault_in([long], night, site) is some(:high_airmass(start, _, _)) and start == long.start
+
+  night.targets["M45"].airmass_limit = 9.0
+  expect fault_in([long], night, site) is some(:near_moon(end, _, _)) and end == long.end
+
+  night.targets["M45"].min_moon_deg = 0.0
+  expect fault_in([long], night, site) == :daylight(tonight_at("08:51") + 24h)
+
+  until_dawn = Observation { ..long, end: tonight_at("08:00") + 24h }
+  expect fault_in([until_dawn], night, site) == :below_horizon(tonight_at("22:39"))
 }

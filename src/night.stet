@@ -1,12 +1,13 @@
 // The night's target list, as the astronomer writes it.
 import json { Json }
 import ./earth { Latitude }
-import ./priorities { ListedPriority, Priority }
+import ./priorities { Priority }
 import ./sky { RightAscension, Star }
 
 pub type AirmassLimit = F64 where it > 1.0, "has to be over 1, the airmass straight overhead"
 pub type Separation = F64 where 0.0 <= it <= 180.0, "has to be from 0 to 180 degrees"
 
+// No limit has a default, so a misspelled one is an error. Other fields are for the scheduler.
 pub data Target {
   name: Text,
   ra_deg: RightAscension,
@@ -16,17 +17,7 @@ pub data Target {
   min_moon_deg: Separation,
 }
 
-// No limit has a default, so a misspelled one is an error. Other fields are for the scheduler.
-data ListedTarget {
-  name: Text,
-  ra_deg: RightAscension,
-  dec_deg: Latitude,
-  priority: ListedPriority,
-  airmass_limit: AirmassLimit,
-  min_moon_deg: Separation,
-}
-
-data TargetList { start: Moment, end: Moment, targets: List<ListedTarget> }
+data TargetList { start: Moment, end: Moment, targets: List<Target> }
   where start < end, "the night has to end after it starts"
 
 TargetList is Json
@@ -47,17 +38,8 @@ pub spec fn is_read_from(night: Night, source: [u8]) -> Bool {
     and night.end == list.end
     and night.targets.size == list.targets.size
     and every target in list.targets {
-      night.targets.get(target.name) is some(kept) and is_as_listed(kept, target)
+      night.targets.get(target.name) is some(kept) and identical(kept, target)
     }
-}
-
-spec fn is_as_listed(kept: Target, listed: ListedTarget) -> Bool {
-  kept.name == listed.name
-    and identical(kept.ra_deg, listed.ra_deg)
-    and identical(kept.dec_deg, listed.dec_deg)
-    and kept.priority == listed.priority.rounded()
-    and identical(kept.airmass_limit, listed.airmass_limit)
-    and identical(kept.min_moon_deg, listed.min_moon_deg)
 }
 
 pub fn Night.parse(source: [u8]) -> Night {
@@ -67,14 +49,7 @@ pub fn Night.parse(source: [u8]) -> Night {
   var targets = Map<Text, Target>()
   for target in list.targets {
     if targets.has(target.name) { fail RepeatedTarget { name: target.name } }
-    targets[target.name] = Target {
-      name: target.name,
-      ra_deg: target.ra_deg,
-      dec_deg: target.dec_deg,
-      priority: target.priority.rounded(),
-      airmass_limit: target.airmass_limit,
-      min_moon_deg: target.min_moon_deg,
-    }
+    targets[target.name] = target
   }
 
   Night { start: list.start, end: list.end, targets }

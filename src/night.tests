@@ -1,5 +1,6 @@
 import server/scenarios
 import ./helpers { list_text, plan_text, target_text }
+import ./priorities { Millionths }
 import ./tool { run_plans, with_tool }
 
 const m42 = `{"name": "M42", "ra_deg": 83.82, "dec_deg": -5.39, "priority": 2.5,`
@@ -20,7 +21,7 @@ test "a list is read, with fields that only the scheduler knows" {
     name: "M42",
     ra_deg: 83.82,
     dec_deg: -5.39,
-    priority: 2.5,
+    priority: Priority { millionths: 2_500_000 },
     airmass_limit: 2.0,
     min_moon_deg: 30.0,
   }
@@ -47,7 +48,7 @@ fn priority_read_from(number: Str) -> Text {
     return "{e}".trim_prefix(`"targets[0].priority": `)
   }
 
-  "{night.targets["M42"].priority.units}"
+  "{night.targets["M42"].priority.millionths}"
 }
 
 test "priorities at the edges" {
@@ -72,7 +73,6 @@ test "priorities at the edges" {
   expect priority_read_from(number) == expected
 }
 
-type Millionths = Int where it >= 0
 type Digit = Int where 0 <= it <= 9
 type Shift = Int where -30 <= it <= 30
 

@@ -21,7 +21,7 @@ pub fn Plan.score(self, night: Night) -> Score {
   var total: Score = 0
   for observation in @observations {
     priority = night.targets[observation.target].priority
-    total += i128(priority.units) * i128(observation.duration().micros())
+    total += i128(priority.millionths) * i128(observation.duration().micros())
   }
 
   total
@@ -29,7 +29,7 @@ pub fn Plan.score(self, night: Night) -> Score {
 
 pub spec fn weighted_time(night: Night, observation: Observation) -> Int {
   target = night.targets.get(observation.target) else return 0
-  target.priority.units * (observation.end.micros() - observation.start.micros())
+  target.priority.millionths * (observation.end.micros() - observation.start.micros())
 }
 
 // Returns two observations that need the telescope at the same time, if there are any. One may
@@ -82,7 +82,7 @@ pub proof fn worth_at_most_the_time(
   until: Moment,
 ) {
   require from <= until and top >= 0
-  require every _, target in night.targets { target.priority.units <= top }
+  require every _, target in night.targets { target.priority.millionths <= top }
   require every observation in observations { from <= observation.start < observation.end <= until }
   require is_one_at_a_time(observations)
   claim observations.sum(observation => weighted_time(night, observation))

@@ -1,24 +1,31 @@
 import ./night { Target }
-import ./priorities { Priority }
+import ./priorities { Millionths, Priority }
 
 fn observe(target: Str, from_minute: Int, minutes: Int) -> Observation {
   start = Moment.epoch() + from_minute * 1m
   Observation { target, start, end: start + minutes * 1m }
 }
 
-fn night_with(priorities: [(Text, Priority)]) -> Night {
+fn night_with(priorities: [(Text, Millionths)]) -> Night {
   targets = Map.of(
     priorities,
-    ((name, priority)) => (
+    ((name, millionths)) => (
       name,
-      Target { name, ra_deg: 0.0, dec_deg: 0.0, priority, airmass_limit: 2.0, min_moon_deg: 0.0 },
+      Target {
+        name,
+        ra_deg: 0.0,
+        dec_deg: 0.0,
+        priority: Priority { millionths },
+        airmass_limit: 2.0,
+        min_moon_deg: 0.0,
+      },
     ),
   )
   Night { start: Moment.epoch(), end: Moment.epoch() + 12h, targets }
 }
 
 test "time is weighted by priority, with no rounding" {
-  night = night_with([("a", 0.1), ("b", 0.2), ("c", 0.3)])
+  night = night_with([("a", 100_000), ("b", 200_000), ("c", 300_000)])
   two = Plan { observations: [observe("a", 0, 1), observe("b", 1, 1)] }
   one = Plan { observations: [observe("c", 0, 1)] }
   expect two.score(night) == 18_000_000_000_000
@@ -26,7 +33,7 @@ test "time is weighted by priority, with no rounding" {
 }
 
 test "the largest priority for ten thousand years doesn't overflow" {
-  night = night_with([("a", Priority.units(Int.max_value()))])
+  night = night_with([("a", Int.max_value())])
   expect Plan { observations: [observe("a", 0, 10_000 * 366 * 24 * 60)] }.score(night) > 0
 }
 

@@ -5,7 +5,6 @@ import unicode
 import ./choice { Choice, Source }
 import ./penalties { penalty_text }
 import ./plan { Score }
-import ./priorities { Priority }
 import ./recheck { Fault, Measured, Rejection }
 import ./runs { Failure }
 import ./search { Outcome }
@@ -135,7 +134,8 @@ fn measured_row(measured: Measured) -> List<Text> {
 }
 
 fn hours(score: Score) -> Text {
-  (F64(score) / F64(Priority(1).units) / F64(1h.micros())).to_fixed(3)
+  priority_micros = F64(score) / 1e6  // A score counts in millionths of a priority.
+  (priority_micros / F64(1h.micros())).to_fixed(3)
 }
 
 fn stamp(at: Moment) -> Text { time.format(at).replace(".000Z", "Z") }

@@ -186,14 +186,14 @@ pub proof fn more_runs_are_no_worse(
 // No plan gets credit for time that the night doesn't have, whatever its scheduler prints.
 pub proof fn no_credit_beyond_the_night(run: Run, night: Night, site: Site, top: Priority) {
   require night.start < night.end
-  require every _, target in night.targets { target.priority <= top }
+  require every _, target in night.targets { target.priority.millionths <= top.millionths }
   claim if merit(run, night, site) is some(score) {
-    score <= top.units * (night.end.micros() - night.start.micros())
+    score <= top.millionths * (night.end.micros() - night.start.micros())
   }
 
   if run.ending is :finished(output)
       and json.decode<Plan>(output) returns made
       and is_sound(made, night, site) {
-    plan.worth_at_most_the_time(made.observations, night, top.units, night.start, night.end)
+    plan.worth_at_most_the_time(made.observations, night, top.millionths, night.start, night.end)
   }
 }

@@ -25,8 +25,9 @@ pub type Failure =
 // `last_error` is the last line of the run's standard error.
 pub data Run { penalty: Penalty, ending: Ending, last_error: Text = "" }
 
-// This is the machine's failure or the astronomer's, and not a verdict on the penalty. To carry on
-// without that run would be to choose from only some of the range.
+// One attempt to start a scheduler failed. That's the machine's failure or the astronomer's, and
+// not a verdict on the penalty. `Pool.try_start` decides whether to try again. If not, the search
+// ends, since to carry on without that run would be to choose from only some of the range.
 pub data CannotStart { penalty: Penalty, reason: Text, may_have_run: Bool = false }
 
 const kept_error_bytes = 1000
@@ -36,6 +37,13 @@ const helper_grace = 1s
 
 // What a running scheduler has printed so far.
 type Capture { output: List<u8> = [], errors: List<u8> = [], is_too_large: Bool = false }
+
+// The schedulers of one batch. Each that's running has a capture, and the rest have `ended`.
+type Pool {
+  schedulers: Children<Penalty>,
+  captures: Map<Penalty, Capture> = Map(),
+  ended: List<Run> = [],
+}
 
 // Whether there's exactly one run for each penalty in the batch, and no other.
 pub spec fn is_one_per_penalty(runs: [Run], batch: Batch) -> Bool {
@@ -89,51 +97,80 @@ pub fn run_all(batch: Batch, limits: Limits, command_for: fn(Penalty) -> Command
   // A run is only started while there's room for it.
   claim before exec.start(_, _) { running() < limits.jobs }
 
-  var schedulers = Children<Penalty>.new(max_queued_bytes: 0)
-  var captures = Map<Penalty, Capture>(), runs = List<Run>(), waiting: Penalty? = batch.first()
-  var is_held = false  // Whether a start has been refused since a run last ended.
-  while waiting is not none or not captures.is_empty() {
-    invariant is_accounted_for(runs, captures, waiting, batch)
-    invariant is_recorded(runs, captures, waiting, batch, limits)
+  var pool = Pool { schedulers: Children.new(max_queued_bytes: 0) }, next: Penalty? = batch.first()
+  while next is not none or not pool.captures.is_empty() {
+    invariant pool.is_consistent(limits)
+    invariant pool.is_accounted_for(next, batch)
+    invariant pool.is_recorded(next, batch, limits)
 
-    if not is_held and captures.size < limits.jobs and waiting is some(penalty) {
-      started = start(penalty, command_for(penalty)) catch e {
-        if captures.is_empty() or e.may_have_run { fail e }
-        is_held = true
-        continue
-      }
-
-      if not schedulers.add(penalty, started, timeout: limits.timeout) { panic("penalties differ") }
-      captures[penalty] = Capture {}
-      waiting = batch.after(penalty)
-
-      // Only a wait reads output and enforces timeouts, and starting many runs can take seconds.
-      tasks.limit_waits(0s, () => schedulers.wait())
+    if next is some(penalty)
+        and pool.captures.size < limits.jobs
+        and pool.try_start(penalty, command_for(penalty), limits) {
+      next = batch.after(penalty)
+      pool.catch_up(limits)
     } else {
-      schedulers.wait()
-    }
-
-    while schedulers.next() is some(event) {
-      invariant is_accounted_for(runs, captures, waiting, batch)
-      invariant is_recorded(runs, captures, waiting, batch, limits)
-
-      match event {
-        :output(penalty, bytes) => {
-          captures[penalty].add_output(bytes, limits.max_plan_bytes)
-          if captures[penalty].is_too_large { schedulers.stop(penalty) }
-        }
-        :error(penalty, bytes) => captures[penalty].add_errors(bytes)
-        :exited(penalty, exit) => {
-          capture = captures.swap_remove(penalty) else panic("a run exits once")
-          runs.push(Run { penalty, last_error: capture.last_error(), ending: capture.ending(exit) })
-          is_held = false
-        }
-        :writable(_) => {}
-      }
+      // Whether the --jobs are all in use or a start was refused, only an exit can make room.
+      pool.wait_for_an_exit(limits)
     }
   }
 
-  runs
+  pool.ended
+}
+
+// Returns false if the start was refused, and is worth trying again once another run has ended.
+fn Pool.try_start(edit self, penalty: Penalty, command: Command, limits: Limits) -> Bool {
+  started = start(penalty, command) catch e {
+    if @captures.is_empty() or e.may_have_run { fail e }
+    return false
+  }
+
+  if not @schedulers.add(penalty, started, timeout: limits.timeout) { panic("penalties differ") }
+  @captures[penalty] = Capture {}
+  true
+}
+
+// Only a wait reads output and enforces timeouts, and starting many runs can take seconds. So this
+// comes after each start, and only takes what's ready.
+fn Pool.catch_up(edit self, limits: Limits) {
+  tasks.limit_waits(0s, () => @schedulers.wait())
+  @record_events(limits)
+}
+
+// Keeps reading from all the runs until one of them has ended.
+fn Pool.wait_for_an_exit(edit self, limits: Limits) {
+  claim @follows_from(old self, limits)
+  claim before Children<Penalty>.stop(key: penalty) { (old self).may_stop(penalty, limits) }
+
+  ended_before = @ended.size
+  while @ended.size == ended_before {
+    invariant @follows_from(old self, limits)
+
+    @schedulers.wait()
+    @record_events(limits)
+  }
+}
+
+// Takes in all that the last wait found.
+fn Pool.record_events(edit self, limits: Limits) {
+  claim @follows_from(old self, limits)
+  claim before Children<Penalty>.stop(key: penalty) { (old self).may_stop(penalty, limits) }
+
+  while @schedulers.next() is some(event) {
+    invariant @follows_from(old self, limits)
+
+    match event {
+      :output(penalty, bytes) => {
+        @captures[penalty].add_output(bytes, limits.max_plan_bytes)
+        if @captures[penalty].is_too_large { @schedulers.stop(penalty) }
+      }
+      :error(penalty, bytes) => @captures[penalty].add_errors(bytes)
+      :exited(penalty, exit) => {
+        capture = @captures.swap_remove(penalty) else panic("a run exits once")
+        @ended.push(Run { penalty, last_error: capture.last_error(), ending: capture.ending(exit) })
+      }
+      :writable(_) => {}
+    }
+  }
 }
 
 // Whether the run counts as finished just if its own scheduler exited with 0 by itself and printed
@@ -168,6 +205,9 @@ fn start(penalty: Penalty, command: Command) -> exec.StartResult {
 
   // A scheduler may be a script, and in a tree all that it starts is killed with it.
   options = exec.Start { output: :pipe, error: :pipe, group: :tree(helper_grace) }
+
+  // Otherwise `take_cause` could find the cause of an earlier failure, and a start that was cut off
+  // would look like one that was refused, and be tried again.
   FileInfo.forget_causes()
   match exec.start(command, options) {
     :started(child) => :started(child)

@@ -5,10 +5,11 @@ There are none.
 
 ## Rules that must always hold
 Those about the chosen plan hold across the runs of all rounds together.
-1. In the chosen plan, even if it's the standby, every target's recomputed airmass is below its limit
-   at both the start and the end of its observation. At that start, at each whole minute after it and
-   at that end, the target is above the horizon and at least the required angle from the moon, and
-   the sun's center isn't above the horizon. The minutes count from the start, and not by the clock.
+1. In the chosen plan, even if it's the standby, every target's recomputed airmass is below its
+   limit at both the start and the end of its observation. At that start, at each whole minute after
+   it and at that end, the target is above the horizon and at least the required angle from the
+   moon, and the sun's center isn't above the horizon. The minutes count from the start, and not by
+   the clock.
 2. A run that was killed, crashed or failed rechecking is never chosen.
 3. No run's plan that passes observes more priority-weighted time than the chosen one. Among equally
    good plans the smallest penalty wins, whichever run finishes first.
@@ -38,11 +39,11 @@ Options and the target list:
 
 Runs:
 - A run that's refused a start while others are going is tried again whatever the reason. Larger
-  penalties wait behind it, and the report doesn't mention the wait. If the tool gives up on a start,
-  in any round, there's no report.
-- A run is killed with no warning, but counts if it ends by itself first, even if it's late. Runs are
-  killed in turn, at a millisecond or two each. So one that takes about as long as the timeout may
-  pass one time and be killed the next, and later rounds may then try other penalties.
+  penalties wait behind it, and the report doesn't mention the wait. If the tool gives up on a
+  start, in any round, there's no report.
+- A run is killed with no warning, but counts if it ends by itself first, even if it's late. Runs
+  are killed in turn, at a millisecond or two each. So one that takes about as long as the timeout
+  may pass one time and be killed the next, and later rounds may then try other penalties.
 - A run that's lost for leaving a process behind counts as killed. The wait for that process counts
   toward the run's timeout.
 - Schedulers share the tool's environment, and get no input. While the tool is suspended, as by
@@ -50,7 +51,8 @@ Runs:
 - If a run's stet-exec process is killed, what it started lives on.
 
 Plans:
-- A plan has to be strict JSON, so a bare NaN or Infinity spoils it, even in a field that isn't read.
+- A plan has to be strict JSON, so a bare NaN or Infinity spoils it, even in a field that isn't
+  read.
 - A plan may list its observations in any order and repeat a target, and every visit counts.
 - The moon counts even when it has set. Between two looks it can come 0.00001 degrees closer than a
   limit of 30, 0.0002 closer at its own edge, and 0.008 behind its disk.
